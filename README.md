@@ -1,0 +1,2 @@
+# rewrite
+Stack-safe folds, unfolds and rewriting strategies for any recursive type.
