@@ -1,0 +1,49 @@
+// Recursion that keeps its stack on the heap. Folds and unfolds are both made from it.
+
+// A call of the recursion that's waiting for its children's answers.
+type Call<Seed, Head, Answer> {
+  head: Head,
+  answers: List<Answer>,
+  waiting: List<Seed>,  // The next one is last.
+}
+
+// Splits each seed into a head and more seeds, and combines the head with those seeds' answers. It
+// calls `split` and `combine` in the order that ordinary recursion would, from left to right.
+pub fn recurse<Seed, Head, Answer, E>(
+  take root: Seed,
+  split: fn(take Seed) -> (Head, List<Seed>) fails E,
+  combine: fn(take Head, take List<Answer>) -> Answer fails E,
+) -> Answer fails E {
+  var callers = List<Call<Seed, Head, Answer>>()
+  var call = Call<Seed, Head, Answer>.new(split(root))
+  loop {
+    if call.waiting.pop() is some(seed) {
+      callers.push(call)
+      call = Call.new(split(seed))
+    } else {
+      answer = combine(take call.head, take call.answers)
+      call = callers.pop() else return answer
+      call.answers.push(answer)
+    }
+  }
+}
+
+fn Call.new(take parts: (Head, List<Seed>)) -> Call<Seed, Head, Answer> {
+  (head, seeds) = take parts
+  var call = Call<Seed, Head, Answer> { head, answers: [], waiting: seeds }
+  call.waiting.reverse()
+  call
+}
+
+// The same recursion over a tree that's only borrowed.
+pub fn fold_borrowed<Tree, Answer: Owned, E>(
+  tree: Tree,
+  children: fn(Tree) -> List<read Tree>,
+  combine: fn(Tree, take List<Answer>) -> Answer fails E,
+) -> Answer fails E {
+  recurse<read Tree, read Tree, Answer, E>(
+    tree,
+    node => (node, children(node)),
+    (node, answers) => combine(node, answers),
+  )
+}
