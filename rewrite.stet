@@ -12,6 +12,14 @@ pub type Shape<Tree: Owned, Head: Owned> = shapes.Shape<Tree, Head>
 // The children that a Shape's `rebuild` is given. It has to take them all, by `next` or `rest`.
 pub type Children<Tree: Owned> = shapes.Children<Tree>
 
+pub data TooManyNodes { max_nodes: Int }
+
+TooManyNodes is Shown {
+  fn text(self) -> Text {
+    "the tree would have more nodes than max_nodes, which is {@max_nodes}"
+  }
+}
+
 // Works out an answer for each node from its head and its children's answers, and returns the
 // root's. Children come before their parent, from left to right. It stops if `combine` fails.
 pub fn fold<Tree: Owned, Head: Owned, Answer, E>(
@@ -19,7 +27,7 @@ pub fn fold<Tree: Owned, Head: Owned, Answer, E>(
   take tree: Tree,
   combine: fn(take Head, take List<Answer>) -> Answer fails E,
 ) -> Answer fails E {
-  recursion.recurse<Tree, Head, Answer, E>(tree, node => shape.split(node), combine)
+  recursion.recurse<Tree, Head, Answer, E>(tree, node => shape.split(node), combine, _ => {})
 }
 
 // A fold that only reads the tree, and gives `combine` each whole node. If you keep using your
@@ -30,4 +38,21 @@ pub fn fold_borrowed<Tree, Answer: Owned, E>(
   combine: fn(Tree, take List<Answer>) -> Answer fails E,
 ) -> Answer fails E {
   recursion.fold_borrowed(tree, children, combine)
+}
+
+// Grows a tree from a seed. `grow` turns a seed into a node's head and its children's seeds, and is
+// called on a parent before its children, from left to right. A seed may grow forever, so this
+// fails as soon as the tree is known to have more than `max_nodes` nodes.
+pub fn unfold<Tree: Owned, Head: Owned, Seed, E>(
+  shape: Shape<Tree, Head>,
+  take seed: Seed,
+  max_nodes: Int,
+  grow: fn(take Seed) -> (Head, List<Seed>) fails E,
+) -> Tree fails TooManyNodes | E {
+  recursion.recurse(
+    seed,
+    grow,
+    (head: Head, children: List<Tree>) => shape.join(head, children),
+    count => if count > max_nodes { fail TooManyNodes { max_nodes } },
+  )
 }

@@ -9,17 +9,25 @@ type Call<Seed, Head, Answer> {
 
 // Splits each seed into a head and more seeds, and combines the head with those seeds' answers. It
 // calls `split` and `combine` in the order that ordinary recursion would, from left to right.
+//
+// After each split, `check_count` is told how many seeds there have been, and may fail. That
+// includes the seeds that are still waiting, so a limit on it also limits the memory that's used.
 pub fn recurse<Seed, Head, Answer, E>(
   take root: Seed,
   split: fn(take Seed) -> (Head, List<Seed>) fails E,
   combine: fn(take Head, take List<Answer>) -> Answer fails E,
+  check_count: fn(Int) fails E,
 ) -> Answer fails E {
   var callers = List<Call<Seed, Head, Answer>>()
   var call = Call<Seed, Head, Answer>.new(split(root))
+  var count = 1 + call.waiting.size
+  check_count(count)
   loop {
     if call.waiting.pop() is some(seed) {
       callers.push(call)
       call = Call.new(split(seed))
+      count += call.waiting.size
+      check_count(count)
     } else {
       answer = combine(take call.head, take call.answers)
       call = callers.pop() else return answer
@@ -45,5 +53,6 @@ pub fn fold_borrowed<Tree, Answer: Owned, E>(
     tree,
     node => (node, children(node)),
     (node, answers) => combine(node, answers),
+    _ => {},
   )
 }
