@@ -2,7 +2,10 @@
 
 pub module
 
+import ./internals/machines { Machine }
+import ./internals/programs
 import ./internals/recursion
+import ./internals/runs
 import ./internals/shapes
 
 // Describes a recursive type by two functions that undo each other. `split` takes a node apart into
@@ -11,6 +14,18 @@ pub type Shape<Tree: Owned, Head: Owned> = shapes.Shape<Tree, Head>
 
 // The children that a Shape's `rebuild` is given. It has to take them all, by `next` or `rest`.
 pub type Children<Tree: Owned> = shapes.Children<Tree>
+
+// Says which rules to try, where and in what order. README.md says what each case does.
+pub type Strategy<Label: Owned + Copy> = programs.Strategy<Label>
+
+// How many steps a run may take. A step is one rewrite, and a rule that declines costs nothing.
+pub type Budget = runs.Budget
+
+// How a run ended: `:finished(tree, steps)`, or `:exhausted(paused)` if it needed more steps.
+pub type Outcome<Tree: Owned, Label: Owned + Copy> = runs.Outcome<Tree, Label>
+
+// A run that exhausted its budget. `tree()` returns the whole tree as it stands.
+pub type Paused<Tree: Owned, Label: Owned + Copy> = runs.Paused<Tree, Label>
 
 pub data TooManyNodes { max_nodes: Int }
 
@@ -55,4 +70,15 @@ pub fn unfold<Tree: Owned, Head: Owned, Seed, E>(
     (head: Head, children: List<Tree>) => shape.join(head, children),
     count => if count > max_nodes { fail TooManyNodes { max_nodes } },
   )
+}
+
+// Rewrites a tree by a strategy. `apply` is given a rule's label and a subtree, and returns what to
+// replace that subtree with, or none to decline. If it fails, so does the run.
+pub fn run<Tree: Owned, Label: Owned + Copy, E>(
+  take tree: Tree,
+  strategy: Strategy<Label>,
+  budget: Budget,
+  apply: fn(Label, Tree) -> Tree? fails E,
+) -> Outcome<Tree, Label> fails E {
+  runs.spend(Machine.new(tree, programs.compile(strategy)), budget, apply)
 }

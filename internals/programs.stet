@@ -1,0 +1,86 @@
+// Strategies, and the flat programs that they're compiled to. A run refers to its place in a
+// program by a number, so it never has to copy a strategy or recurse over one.
+
+import ./recursion
+
+// Says which rules to try, where and in what order. A strategy never fails: it makes some rewrites
+// or none.
+pub type Strategy<Label: Owned + Copy> =
+  | rule(Label)
+  | rules(List<Label>)
+  | sequence(List<Strategy<Label>>)
+  | choice(List<Strategy<Label>>)
+  | repeat(Strategy<Label>)
+
+// A position in a program's list of ops.
+pub type OpId = Size
+
+pub type Op<Label: Owned + Copy> =
+  | finish
+  | rules(List<Label>)  // Rewrites the node by the first of these that applies.
+  | branch(Branch)
+
+// Runs `first`, and goes on with one of the others, according to whether it made any rewrite.
+pub data Branch { first: OpId, if_rewritten: OpId, otherwise: OpId }
+
+// Every program's first op is `:finish`.
+pub const finish: OpId = 0
+
+pub data Program<Label: Owned + Copy> { ops: List<Op<Label>> = [:finish], start: OpId = finish }
+
+pub fn compile<Label: Owned + Copy>(strategy: Strategy<Label>) -> Program<Label> {
+  var program = Program<Label> {}
+  start = recursion.fold_borrowed<Strategy<Label>, OpId>(strategy, parts_of, (whole, parts) => {
+    match whole {
+      :rule(label) => program.add(:rules([label]))
+      :rules(labels) => program.add(:rules(labels))
+      :sequence(_) => program.add_sequence(parts)
+      :choice(_) => program.add_choice(parts)
+      :repeat(_) => program.add_repeat(parts[0])
+    }
+  })
+
+  program.start = start
+  program
+}
+
+fn parts_of<Label: Owned + Copy>(strategy: Strategy<Label>) -> List<read Strategy<Label>> {
+  var parts = List<read Strategy<Label>>()
+  match strategy {
+    :rule(_) | :rules(_) => {}
+    :sequence(items) | :choice(items) => for item in items { parts.push(item) }
+    :repeat(body) => parts.push(body)
+  }
+
+  parts
+}
+
+fn Program.add(edit self, take op: Op<Label>) -> OpId {
+  @ops.push(op)
+  @ops.size - 1
+}
+
+fn Program.add_sequence(edit self, parts: [OpId]) -> OpId {
+  var rest = finish
+  for first in reverse parts { rest = @add_then(first, rest) }
+  rest
+}
+
+fn Program.add_then(edit self, first: OpId, second: OpId) -> OpId {
+  @add(:branch(Branch { first, if_rewritten: second, otherwise: second }))
+}
+
+fn Program.add_choice(edit self, parts: [OpId]) -> OpId {
+  var rest = finish
+  for first in reverse parts {
+    rest = @add(:branch(Branch { first, if_rewritten: finish, otherwise: rest }))
+  }
+
+  rest
+}
+
+// The only way back to an op is after a rewrite, which is why a budget of rewrites ends every run.
+fn Program.add_repeat(edit self, body: OpId) -> OpId {
+  again = @ops.size
+  @add(:branch(Branch { first: body, if_rewritten: again, otherwise: finish }))
+}

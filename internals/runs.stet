@@ -1,0 +1,38 @@
+// Spends a budget of steps on a machine.
+
+import ./machines { Machine }
+
+// How many rewrites a run may make.
+pub type Budget = Int where it >= 0
+
+// A finished run has its tree, and the number of steps that it took.
+pub type Outcome<Tree: Owned, Label: Owned + Copy> =
+  | finished(Tree, Int)
+  | exhausted(Paused<Tree, Label>)
+
+// A run that found a rewrite, and had no budget left to make it.
+pub type Paused<Tree: Owned, Label: Owned + Copy> { machine: Machine<Tree, Label> }
+
+pub fn spend<Tree: Owned, Label: Owned + Copy, E>(
+  take start: Machine<Tree, Label>,
+  budget: Budget,
+  apply: fn(Label, Tree) -> Tree? fails E,
+) -> Outcome<Tree, Label> fails E {
+  var machine = start, left = budget
+  loop {
+    (searched, found) = machine.find_rewrite(apply)
+    machine = searched
+    steps = machine.steps
+    replacement = (take found) else return :finished(machine.into_tree(), steps)
+    if left == 0 { return :exhausted(Paused { machine }) }
+
+    machine.rewrite(replacement)
+    left -= 1
+  }
+}
+
+// Returns the whole tree, with every rewrite that has been made so far.
+pub fn Paused.tree(take self) -> Tree { (take @machine).into_tree() }
+
+// Returns the number of rewrites that have been made so far.
+pub fn Paused.steps(self) -> Int { @machine.steps }

@@ -1,0 +1,86 @@
+import json
+import rewrite { Strategy }
+import ./model { Model }
+import ./rules { Rule, apply, ending_of, summary }
+import ./terms { Term, great_depth, parse }
+
+type SmallBudget = Int where 0 <= it <= 30
+
+const a_to_b: Strategy<Rule> = :rule(:rename(:a, :b))
+const a_to_c: Strategy<Rule> = :rule(:rename(:a, :c))
+const b_to_a: Strategy<Rule> = :rule(:rename(:b, :a))
+const b_to_c: Strategy<Rule> = :rule(:rename(:b, :c))
+const unwrap_a: Strategy<Rule> = :rule(:unwrap(:a))
+
+test "a rule rewrites the root once, or declines" {
+  expect summary("a(a)", a_to_b) == "finished at b(a) after 1"
+  expect summary("c(a)", a_to_b) == "finished at c(a) after 0"
+  expect summary("a", :rules([:unwrap(:a), :rename(:a, :b), :rename(:b, :c)]))
+    == "finished at b after 1"
+}
+
+test "a sequence runs every part, whether or not the others rewrite anything" {
+  expect summary("a", :sequence([a_to_b, b_to_c])) == "finished at c after 2"
+  expect summary("a", :sequence([b_to_c, a_to_b, a_to_c])) == "finished at b after 1"
+  expect summary("a", :sequence([])) == "finished at a after 0"
+}
+
+test "a choice stops at the first part that rewrites anything" {
+  expect summary("a", :choice([b_to_c, a_to_b, b_to_c])) == "finished at b after 1"
+  expect summary("a", :choice([:sequence([a_to_b, b_to_a]), a_to_c])) == "finished at a after 2"
+  expect summary("a", :choice([])) == "finished at a after 0"
+}
+
+test "a repeat ends at the first round that rewrites nothing" {
+  expect summary("a(a(a(b)))", :repeat(unwrap_a)) == "finished at b after 3"
+  expect summary("a", :repeat(:repeat(:sequence([]))), 0) == "finished at a after 0"
+}
+
+test "a run is exhausted only if it needs another step" {
+  expect summary("a(a(b))", :repeat(unwrap_a), 2) == "finished at b after 2"
+  expect summary("a(a(b))", :repeat(unwrap_a), 1) == "exhausted at a(b) after 1"
+  expect summary("a(a(b))", :repeat(unwrap_a), 0) == "exhausted at a(a(b)) after 0"
+  expect summary("a(b)", :repeat(unwrap_a), Int.max_value()) == "finished at b after 1"
+}
+
+test "rules that loop exhaust the budget" {
+  expect summary("a", :repeat(:choice([a_to_b, b_to_a])), 7) == "exhausted at b after 7"
+  expect summary("a", :repeat(:rule(:rename(:a, :a))), 7) == "exhausted at a after 7"
+}
+
+data Broken {}
+
+test "a rule's failure ends the run" {
+  expect rewrite.run(parse("a"), :sequence([a_to_b, b_to_c]), 9, (rule, term) => {
+    if term.symbol == :b { fail Broken {} }
+    apply(rule, term)
+  }) fails Broken {}
+}
+
+test "a run asks the rules what a plain interpreter does, and ends as it does" (
+  term: Term,
+  strategy: Strategy<Rule>,
+  budget: SmallBudget,
+) {
+  var model = Model.new(budget), asked = List<(Rule, Term)>()
+  outcome = rewrite.run(term, strategy, budget, (rule, subtree) => {
+    asked.push((rule, subtree))
+    apply(rule, subtree)
+  })
+
+  expect ending_of(outcome) == model.ending(term, strategy)
+  expect asked == model.asked
+}
+
+test "a very deep strategy is run" {
+  var strategy = a_to_b
+  for _ in 0..great_depth { strategy = :choice([:sequence([strategy])]) }
+  expect summary("a", :repeat(strategy)) == "finished at b after 1"
+}
+
+data Settings is json.Json { strategy: Strategy<Rule> }
+
+test "a strategy is plain data, which can be saved and compared" {
+  settings = Settings { strategy: :repeat(:choice([a_to_b, :rules([:unwrap(:c)])])) }
+  expect json.decode<Settings>(json.encode_deep(settings)) == settings
+}
