@@ -22,10 +22,10 @@ pub type Strategy<Label: Owned + Copy> = programs.Strategy<Label>
 pub type Budget = runs.Budget
 
 // How a run ended: `:finished(tree, steps)`, or `:exhausted(paused)` if it needed more steps.
-pub type Outcome<Tree: Owned, Label: Owned + Copy> = runs.Outcome<Tree, Label>
+pub type Outcome<Tree: Owned, Head: Owned, Label: Owned + Copy> = runs.Outcome<Tree, Head, Label>
 
 // A run that exhausted its budget. `tree()` returns the whole tree as it stands.
-pub type Paused<Tree: Owned, Label: Owned + Copy> = runs.Paused<Tree, Label>
+pub type Paused<Tree: Owned, Head: Owned, Label: Owned + Copy> = runs.Paused<Tree, Head, Label>
 
 pub data TooManyNodes { max_nodes: Int }
 
@@ -74,11 +74,12 @@ pub fn unfold<Tree: Owned, Head: Owned, Seed, E>(
 
 // Rewrites a tree by a strategy. `apply` is given a rule's label and a subtree, and returns what to
 // replace that subtree with, or none to decline. If it fails, so does the run.
-pub fn run<Tree: Owned, Label: Owned + Copy, E>(
+pub fn run<Tree: Owned, Head: Owned, Label: Owned + Copy, E>(
+  shape: Shape<Tree, Head>,
   take tree: Tree,
   strategy: Strategy<Label>,
   budget: Budget,
   apply: fn(Label, Tree) -> Tree? fails E,
-) -> Outcome<Tree, Label> fails E {
-  runs.spend(Machine.new(tree, programs.compile(strategy)), budget, apply)
+) -> Outcome<Tree, Head, Label> fails E {
+  runs.spend(Machine.new(shape, tree, programs.compile(strategy)), budget, apply)
 }

@@ -2,27 +2,44 @@
 // calls, so that a run can stop between them when it has no budget left.
 
 import ./programs { Branch, Op, OpId, Program }
+import ./shapes { Shape }
 
-pub type Machine<Tree: Owned, Label: Owned + Copy> {
+pub type Machine<Tree: Owned, Head: Owned, Label: Owned + Copy> {
+  shape: Shape<Tree, Head>,
   ops: List<Op<Label>>,
   next: OpId,
-  focus: Tree,          // The subtree that `next` is about to run on.
-  frames: List<Frame>,  // What to do as each op finishes, innermost last.
+  focus: Tree,                      // The subtree that `next` is about to run on.
+  frames: List<Frame<Tree, Head>>,  // What to do as each op finishes, innermost last.
   pub readonly steps: Int,
 }
 
-type Frame = branch(Branch, Int)  // The number is the machine's steps when the branch began.
+type Frame<Tree: Owned, Head: Owned> =
+  | branch(Branch, Int)  // The number is the machine's steps when the branch began.
+  | parent(Parent<Tree, Head>)
 
-pub fn Machine.new(take tree: Tree, take program: Program<Label>) -> Machine<Tree, Label> {
-  Machine { ops: take program.ops, next: program.start, focus: tree, frames: [], steps: 0 }
+// An ancestor of the focus, which has been split so that `op` can run on each of its children. The
+// child that's being visited is in neither list.
+type Parent<Tree: Owned, Head: Owned> {
+  op: OpId,
+  head: Head,
+  visited: List<Tree>,
+  waiting: List<Tree>,  // The next one is last.
+}
+
+pub fn Machine.new(
+  shape: Shape<Tree, Head>,
+  take tree: Tree,
+  take program: Program<Label>,
+) -> Machine<Tree, Head, Label> {
+  Machine { shape, ops: take program.ops, next: program.start, focus: tree, frames: [], steps: 0 }
 }
 
 // Runs until a rule applies, and returns what that rule would replace the focus with. It returns
 // none if the program finishes first.
-pub fn Machine.find_rewrite<Tree: Owned, Label: Owned + Copy, E>(
+pub fn Machine.find_rewrite<Tree: Owned, Head: Owned, Label: Owned + Copy, E>(
   take self,
   apply: fn(Label, Tree) -> Tree? fails E,
-) -> (Machine<Tree, Label>, Tree?) fails E {
+) -> (Machine<Tree, Head, Label>, Tree?) fails E {
   loop {
     match @ops[@next] {
       :rules(labels) => {
@@ -34,16 +51,43 @@ pub fn Machine.find_rewrite<Tree: Owned, Label: Owned + Copy, E>(
         @frames.push(:branch(branch, @steps))
         @next = branch.first
       }
+      :children(op) => {
+        (head, children) = @shape.split(take @focus)
+        var parent = Parent<Tree, Head> { op, head, visited: [], waiting: children }
+        parent.waiting.reverse()
+        (@focus, @next) = parent.visit_next(@shape, edit @frames)
+      }
       :finish => {
         frame = @frames.pop() else return (self, none)
         match take frame {
           :branch(branch, steps_before) => {
             @next = if @steps > steps_before { branch.if_rewritten } else { branch.otherwise }
           }
+          :parent(parent) => {
+            (@focus, @next) = parent.with_visited(take @focus).visit_next(@shape, edit @frames)
+          }
         }
       }
     }
   }
+}
+
+fn Parent.with_visited(take self, take child: Tree) -> Parent<Tree, Head> {
+  @visited.push(child)
+  self
+}
+
+// Returns the next focus, and the op to run on it. That's the next child, or else the parent
+// itself, which is then finished.
+fn Parent.visit_next(
+  take self,
+  shape: Shape<Tree, Head>,
+  edit frames: List<Frame<Tree, Head>>,
+) -> (Tree, OpId) {
+  child = @waiting.pop() else return (shape.join(take @head, take @visited), programs.finish)
+  op = @op
+  frames.push(:parent(self))
+  (child, op)
 }
 
 fn first_rewrite<Tree: Owned, Label: Owned + Copy, E>(
@@ -65,4 +109,22 @@ pub fn Machine.rewrite(edit self, take replacement: Tree) {
   @steps += 1
 }
 
-pub fn Machine.into_tree(take self) -> Tree { take @focus }
+// Rebuilds each of the focus's ancestors, and returns the whole tree.
+pub fn Machine.into_tree(take self) -> Tree {
+  var tree = take @focus
+  while @frames.pop() is some(frame) {
+    match take frame {
+      :branch(_, _) => {}
+      :parent(parent) => tree = parent.around(tree, @shape)
+    }
+  }
+
+  tree
+}
+
+fn Parent.around(take self, take child: Tree, shape: Shape<Tree, Head>) -> Tree {
+  @waiting.reverse()
+  @visited.push(child)
+  @visited.append(take @waiting)
+  shape.join(take @head, take @visited)
+}

@@ -11,6 +11,8 @@ pub type Strategy<Label: Owned + Copy> =
   | sequence(List<Strategy<Label>>)
   | choice(List<Strategy<Label>>)
   | repeat(Strategy<Label>)
+  | top_down(Strategy<Label>)
+  | bottom_up(Strategy<Label>)
 
 // A position in a program's list of ops.
 pub type OpId = Size
@@ -19,6 +21,7 @@ pub type Op<Label: Owned + Copy> =
   | finish
   | rules(List<Label>)  // Rewrites the node by the first of these that applies.
   | branch(Branch)
+  | children(OpId)  // Runs that op on each child, from left to right.
 
 // Runs `first`, and goes on with one of the others, according to whether it made any rewrite.
 pub data Branch { first: OpId, if_rewritten: OpId, otherwise: OpId }
@@ -37,6 +40,8 @@ pub fn compile<Label: Owned + Copy>(strategy: Strategy<Label>) -> Program<Label>
       :sequence(_) => program.add_sequence(parts)
       :choice(_) => program.add_choice(parts)
       :repeat(_) => program.add_repeat(parts[0])
+      :top_down(_) => program.add_top_down(parts[0])
+      :bottom_up(_) => program.add_bottom_up(parts[0])
     }
   })
 
@@ -49,7 +54,7 @@ fn parts_of<Label: Owned + Copy>(strategy: Strategy<Label>) -> List<read Strateg
   match strategy {
     :rule(_) | :rules(_) => {}
     :sequence(items) | :choice(items) => for item in items { parts.push(item) }
-    :repeat(body) => parts.push(body)
+    :repeat(body) | :top_down(body) | :bottom_up(body) => parts.push(body)
   }
 
   parts
@@ -79,8 +84,22 @@ fn Program.add_choice(edit self, parts: [OpId]) -> OpId {
   rest
 }
 
-// The only way back to an op is after a rewrite, which is why a budget of rewrites ends every run.
+// The ops below loop, by naming an op that's about to be added. Each way back comes after a rewrite
+// or goes down to a child, which is why a budget of rewrites ends every run.
+
 fn Program.add_repeat(edit self, body: OpId) -> OpId {
   again = @ops.size
   @add(:branch(Branch { first: body, if_rewritten: again, otherwise: finish }))
+}
+
+fn Program.add_top_down(edit self, body: OpId) -> OpId {
+  again = @ops.size + 1
+  children = @add(:children(again))
+  @add_then(body, children)
+}
+
+fn Program.add_bottom_up(edit self, body: OpId) -> OpId {
+  again = @ops.size + 1
+  children = @add(:children(again))
+  @add_then(children, body)
 }

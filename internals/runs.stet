@@ -6,18 +6,20 @@ import ./machines { Machine }
 pub type Budget = Int where it >= 0
 
 // A finished run has its tree, and the number of steps that it took.
-pub type Outcome<Tree: Owned, Label: Owned + Copy> =
+pub type Outcome<Tree: Owned, Head: Owned, Label: Owned + Copy> =
   | finished(Tree, Int)
-  | exhausted(Paused<Tree, Label>)
+  | exhausted(Paused<Tree, Head, Label>)
 
 // A run that found a rewrite, and had no budget left to make it.
-pub type Paused<Tree: Owned, Label: Owned + Copy> { machine: Machine<Tree, Label> }
+pub type Paused<Tree: Owned, Head: Owned, Label: Owned + Copy> {
+  machine: Machine<Tree, Head, Label>,
+}
 
-pub fn spend<Tree: Owned, Label: Owned + Copy, E>(
-  take start: Machine<Tree, Label>,
+pub fn spend<Tree: Owned, Head: Owned, Label: Owned + Copy, E>(
+  take start: Machine<Tree, Head, Label>,
   budget: Budget,
   apply: fn(Label, Tree) -> Tree? fails E,
-) -> Outcome<Tree, Label> fails E {
+) -> Outcome<Tree, Head, Label> fails E {
   var machine = start, left = budget
   loop {
     (searched, found) = machine.find_rewrite(apply)

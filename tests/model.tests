@@ -28,6 +28,14 @@ fn Model.run(edit self, edit term: Term, strategy: Strategy<Rule>) -> Bool {
       if @run(edit term, part) { break }
     }
     :repeat(body) => while @run(edit term, body) {}
+    :top_down(body) => {
+      _ = @run(edit term, body)
+      for edit child in term.children { _ = @run(edit child, strategy) }
+    }
+    :bottom_up(body) => {
+      for edit child in term.children { _ = @run(edit child, strategy) }
+      _ = @run(edit term, body)
+    }
   }
 
   @steps > before

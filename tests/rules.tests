@@ -1,6 +1,6 @@
 // Rules that are data, so that tests can generate them. They grow, shrink, loop and disagree.
 import rewrite { Budget, Outcome, Strategy }
-import ./terms { Symbol, Term, parse, show }
+import ./terms { Symbol, Term, parse, show, term_shape }
 
 // Each rule applies only to a node that has its first symbol.
 pub type Rule =
@@ -29,7 +29,7 @@ pub fn apply(rule: Rule, term: Term) -> Term? {
 // All that a caller can see of how a run ended.
 pub data Ending { is_finished: Bool, tree: Term, steps: Int }
 
-pub fn ending_of(take outcome: Outcome<Term, Rule>) -> Ending {
+pub fn ending_of(take outcome: Outcome<Term, Symbol, Rule>) -> Ending {
   match take outcome {
     :finished(tree, steps) => Ending { is_finished: true, tree, steps }
     :exhausted(paused) => Ending { is_finished: false, steps: paused.steps(), tree: paused.tree() }
@@ -41,5 +41,5 @@ pub fn Ending.summary(self) -> Text {
 }
 
 pub fn summary(term: Str, strategy: Strategy<Rule>, budget: Budget = 100) -> Text {
-  ending_of(rewrite.run(parse(term), strategy, budget, apply)).summary()
+  ending_of(rewrite.run(term_shape, parse(term), strategy, budget, apply)).summary()
 }

@@ -2,7 +2,7 @@ import json
 import rewrite { Strategy }
 import ./model { Model }
 import ./rules { Rule, apply, ending_of, summary }
-import ./terms { Term, great_depth, parse }
+import ./terms { Term, great_depth, parse, term_shape }
 
 type SmallBudget = Int where 0 <= it <= 30
 
@@ -51,7 +51,7 @@ test "rules that loop exhaust the budget" {
 data Broken {}
 
 test "a rule's failure ends the run" {
-  expect rewrite.run(parse("a"), :sequence([a_to_b, b_to_c]), 9, (rule, term) => {
+  expect rewrite.run(term_shape, parse("a"), :sequence([a_to_b, b_to_c]), 9, (rule, term) => {
     if term.symbol == :b { fail Broken {} }
     apply(rule, term)
   }) fails Broken {}
@@ -63,7 +63,7 @@ test "a run asks the rules what a plain interpreter does, and ends as it does" (
   budget: SmallBudget,
 ) {
   var model = Model.new(budget), asked = List<(Rule, Term)>()
-  outcome = rewrite.run(term, strategy, budget, (rule, subtree) => {
+  outcome = rewrite.run(term_shape, term, strategy, budget, (rule, subtree) => {
     asked.push((rule, subtree))
     apply(rule, subtree)
   })
