@@ -83,3 +83,15 @@ pub fn run<Tree: Owned, Head: Owned, Label: Owned + Copy, E>(
 ) -> Outcome<Tree, Head, Label> fails E {
   runs.spend(Machine.new(shape, tree, programs.compile(strategy)), budget, apply)
 }
+
+// Rewrites a tree until no rule applies anywhere, as `:innermost(:rules(labels))` does. If it
+// finishes, and `apply` depends only on its arguments, then every label declines every subtree.
+pub fn normalize<Tree: Owned, Head: Owned, Label: Owned + Copy, E>(
+  shape: Shape<Tree, Head>,
+  take tree: Tree,
+  labels: [Label],
+  budget: Budget,
+  apply: fn(Label, Tree) -> Tree? fails E,
+) -> Outcome<Tree, Head, Label> fails E {
+  runs.spend(Machine.new(shape, tree, programs.normalizer(labels)), budget, apply)
+}

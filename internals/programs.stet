@@ -13,6 +13,7 @@ pub type Strategy<Label: Owned + Copy> =
   | repeat(Strategy<Label>)
   | top_down(Strategy<Label>)
   | bottom_up(Strategy<Label>)
+  | innermost(Strategy<Label>)
 
 // A position in a program's list of ops.
 pub type OpId = Size
@@ -42,10 +43,19 @@ pub fn compile<Label: Owned + Copy>(strategy: Strategy<Label>) -> Program<Label>
       :repeat(_) => program.add_repeat(parts[0])
       :top_down(_) => program.add_top_down(parts[0])
       :bottom_up(_) => program.add_bottom_up(parts[0])
+      :innermost(_) => program.add_innermost(parts[0])
     }
   })
 
   program.start = start
+  program
+}
+
+// The program for `:innermost(:rules(labels))`.
+pub fn normalizer<Label: Owned + Copy>(labels: [Label]) -> Program<Label> {
+  var program = Program<Label> {}
+  rules = program.add(:rules(labels))
+  program.start = program.add_innermost(rules)
   program
 }
 
@@ -54,7 +64,7 @@ fn parts_of<Label: Owned + Copy>(strategy: Strategy<Label>) -> List<read Strateg
   match strategy {
     :rule(_) | :rules(_) => {}
     :sequence(items) | :choice(items) => for item in items { parts.push(item) }
-    :repeat(body) | :top_down(body) | :bottom_up(body) => parts.push(body)
+    :repeat(body) | :top_down(body) | :bottom_up(body) | :innermost(body) => parts.push(body)
   }
 
   parts
@@ -102,4 +112,13 @@ fn Program.add_bottom_up(edit self, body: OpId) -> OpId {
   again = @ops.size + 1
   children = @add(:children(again))
   @add_then(children, body)
+}
+
+// A rewrite can make new work anywhere in its replacement, so that's then traversed from the
+// bottom.
+fn Program.add_innermost(edit self, body: OpId) -> OpId {
+  again = @ops.size + 2
+  children = @add(:children(again))
+  node = @add(:branch(Branch { first: body, if_rewritten: again, otherwise: finish }))
+  @add_then(children, node)
 }

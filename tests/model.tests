@@ -36,6 +36,10 @@ fn Model.run(edit self, edit term: Term, strategy: Strategy<Rule>) -> Bool {
       for edit child in term.children { _ = @run(edit child, strategy) }
       _ = @run(edit term, body)
     }
+    :innermost(body) => loop {
+      for edit child in term.children { _ = @run(edit child, strategy) }
+      if not @run(edit term, body) { break }
+    }
   }
 
   @steps > before

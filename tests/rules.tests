@@ -26,6 +26,8 @@ pub fn apply(rule: Rule, term: Term) -> Term? {
   }
 }
 
+pub type SmallBudget = Int where 0 <= it <= 30
+
 // All that a caller can see of how a run ended.
 pub data Ending { is_finished: Bool, tree: Term, steps: Int }
 

@@ -1,10 +1,8 @@
 import json
 import rewrite { Strategy }
 import ./model { Model }
-import ./rules { Rule, apply, ending_of, summary }
+import ./rules { Rule, SmallBudget, apply, ending_of, summary }
 import ./terms { Term, great_depth, parse, term_shape }
-
-type SmallBudget = Int where 0 <= it <= 30
 
 const a_to_b: Strategy<Rule> = :rule(:rename(:a, :b))
 const a_to_c: Strategy<Rule> = :rule(:rename(:a, :c))

@@ -39,7 +39,8 @@ fn count_of(take term: Term, wanted: Symbol) -> Int {
 
 test "a very deep tree is traversed, and is whole if the run stops at the bottom" {
   leaf_rule = Strategy<Rule>.rule(:rename(:b, :c))
-  strategy: Strategy<Rule> = each(:top_down(leaf_rule), :bottom_up(leaf_rule))
+  strategy: Strategy<Rule> =
+    each(:top_down(leaf_rule), :bottom_up(leaf_rule), :innermost(leaf_rule))
   budget = each(0, 1)
   ending = ending_of(rewrite.run(term_shape, chain(:a, great_depth, :b), strategy, budget, apply))
   expect ending.is_finished == (budget == 1)
