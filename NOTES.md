@@ -10,3 +10,6 @@
 4. Whenever a run stops, I get a whole tree, which differs from mine only by rewrites that my rules made.
 5. A run never takes more steps than its budget, always stops, and says truly whether it finished. An unfold never grows past its limit.
 6. Stopping and resuming a run doesn't change where it ends up.
+
+## Other rules
+- A paused run has already been given its next replacement. Resuming with another `apply` still makes that rewrite first.

@@ -24,7 +24,8 @@ pub type Budget = runs.Budget
 // How a run ended: `:finished(tree, steps)`, or `:exhausted(paused)` if it needed more steps.
 pub type Outcome<Tree: Owned, Head: Owned, Label: Owned + Copy> = runs.Outcome<Tree, Head, Label>
 
-// A run that exhausted its budget. `tree()` returns the whole tree as it stands.
+// A run that exhausted its budget. `tree()` returns the whole tree as it stands, `steps()` says
+// how many it has taken, and `resume(budget, apply)` carries on.
 pub type Paused<Tree: Owned, Head: Owned, Label: Owned + Copy> = runs.Paused<Tree, Head, Label>
 
 pub data TooManyNodes { max_nodes: Int }

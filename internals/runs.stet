@@ -10,9 +10,11 @@ pub type Outcome<Tree: Owned, Head: Owned, Label: Owned + Copy> =
   | finished(Tree, Int)
   | exhausted(Paused<Tree, Head, Label>)
 
-// A run that found a rewrite, and had no budget left to make it.
+// A run that found a rewrite, and had no budget left to make it. It keeps the replacement, so that
+// resuming doesn't ask the same rule twice.
 pub type Paused<Tree: Owned, Head: Owned, Label: Owned + Copy> {
   machine: Machine<Tree, Head, Label>,
+  replacement: Tree,
 }
 
 pub fn spend<Tree: Owned, Head: Owned, Label: Owned + Copy, E>(
@@ -26,11 +28,25 @@ pub fn spend<Tree: Owned, Head: Owned, Label: Owned + Copy, E>(
     machine = searched
     steps = machine.steps
     replacement = (take found) else return :finished(machine.into_tree(), steps)
-    if left == 0 { return :exhausted(Paused { machine }) }
+    if left == 0 { return :exhausted(Paused { machine, replacement }) }
 
     machine.rewrite(replacement)
     left -= 1
   }
+}
+
+// Carries on from where the run stopped, for up to `budget` more steps. The outcome's count of
+// steps includes the earlier ones.
+pub fn Paused.resume<Tree: Owned, Head: Owned, Label: Owned + Copy, E>(
+  take self,
+  budget: Budget,
+  apply: fn(Label, Tree) -> Tree? fails E,
+) -> Outcome<Tree, Head, Label> fails E {
+  if budget == 0 { return :exhausted(self) }
+
+  var machine = take @machine
+  machine.rewrite(take @replacement)
+  spend(machine, budget - 1, apply)
 }
 
 // Returns the whole tree, with every rewrite that has been made so far.
