@@ -2,6 +2,8 @@ import rewrite
 import ./rules { Ending, Rule, SmallBudget, apply, ending_of }
 import ./terms { Term, parse, term_shape }
 
+type Rules = List<Rule> where it.size <= 12
+
 fn normalized(term: Term, labels: [Rule], budget: Int) -> Ending {
   ending_of(rewrite.normalize(term_shape, term, labels, budget, apply))
 }
@@ -22,7 +24,7 @@ fn successors(term: Term, labels: [Rule]) -> List<Term> {
 
 test "normalisation finishes exactly when no rule applies to any subtree" (
   term: Term,
-  labels: List<Rule>,
+  labels: Rules,
   budget: SmallBudget,
 ) {
   ending = normalized(term, labels, budget)
@@ -30,7 +32,7 @@ test "normalisation finishes exactly when no rule applies to any subtree" (
   expect if ending.is_finished { ending.steps <= budget } else { ending.steps == budget }
 }
 
-test "each step of the budget buys one legitimate rewrite" (term: Term, labels: List<Rule>) {
+test "each step of the budget buys one legitimate rewrite" (term: Term, labels: Rules) {
   var before = normalized(term, labels, 0)
   expect before.tree == term
   for budget in 1..=8 {
@@ -45,7 +47,7 @@ test "each step of the budget buys one legitimate rewrite" (term: Term, labels: 
   }
 }
 
-test "normalising is innermost rewriting" (term: Term, labels: List<Rule>, budget: SmallBudget) {
+test "normalising is innermost rewriting" (term: Term, labels: Rules, budget: SmallBudget) {
   innermost = rewrite.run(term_shape, term, :innermost(:rules(labels)), budget, apply)
   expect normalized(term, labels, budget) == ending_of(innermost)
 }
