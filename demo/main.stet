@@ -1,0 +1,43 @@
+// A program that uses the package on two types of its own.
+import rewrite
+import ./expressions { Expr, Rule, expr_shape, show }
+import ./markup { Node, node_shape }
+
+fn simplify() {
+  expr = Expr.multiply(:add(:variable("x"), :number(0)), :add(:number(3), :number(-2)))
+  Console.print("Simplifying {show(expr)}")
+  match rewrite.normalize(expr_shape, expr, [Rule.constants, :identities], 100, expressions.apply) {
+    :finished(simplest, steps) => Console.print("  gives {show(simplest)} in {steps} steps")
+    :exhausted(paused) => Console.print("  only got as far as {show(paused.tree())}")
+  }
+}
+
+fn watch_a_loop() {
+  expr = Expr.add(:variable("x"), :variable("y"))
+  Console.print("Commuting never finishes, but can be watched a step at a time")
+  var outcome = rewrite.normalize(expr_shape, expr, [Rule.commute], 0, expressions.apply)
+  while outcome is :exhausted(paused) and paused.steps() < 3 {
+    Console.print("  step {paused.steps()}: {show(paused.tree())}")
+    outcome = paused.resume(1, expressions.apply)
+  }
+}
+
+fn tidy_markup() {
+  page = Node.element("p", [
+    :element("strong", [:element("b", [:text("Sale")]), :element("em", [:element("b", [])])]),
+    :text("ends today"),
+  ])
+
+  Console.print("Tidying {markup.show(page)}")
+  match rewrite.run(node_shape, page, markup.tidy, 100, markup.apply) {
+    :finished(tidied, _) => Console.print("  gives {markup.show(tidied)}")
+    :exhausted(paused) => Console.print("  only got as far as {markup.show(paused.tree())}")
+  }
+}
+
+fn main() {
+  Console.print("Unfolding x to the 5th gives {show(expressions.power("x", 5))}")
+  simplify()
+  watch_a_loop()
+  tidy_markup()
+}

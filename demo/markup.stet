@@ -1,0 +1,47 @@
+// A publishing tool's use of the package: tidying nested markup.
+import rewrite { Children, Shape, Strategy }
+
+pub type Node = text(Text) | element(Text, List<Node>)
+pub type NodeHead = text(Text) | tag(Text)
+
+pub const node_shape = Shape<Node, NodeHead> { split, rebuild }
+
+fn split(take node: Node) -> (NodeHead, List<Node>) {
+  match take node {
+    :text(text) => (:text(text), [])
+    :element(tag, children) => (:tag(tag), children)
+  }
+}
+
+fn rebuild(take head: NodeHead, edit children: Children<Node>) -> Node {
+  match take head {
+    :text(text) => :text(text)
+    :tag(tag) => :element(tag, children.rest())
+  }
+}
+
+pub type Cleanup = modern_tags | drop_empty | merge_nested
+
+// The tags are renamed first, so that a <b> inside a <strong> is seen to be a repeat.
+pub const tidy: Strategy<Cleanup> =
+  :sequence([:top_down(:rule(:modern_tags)), :innermost(:rules([:drop_empty, :merge_nested]))])
+
+pub fn apply(cleanup: Cleanup, node: Node) -> Node? {
+  :element(tag, children) = node else return none
+  match cleanup {
+    :modern_tags if tag == "b" => :element("strong", children)
+    :drop_empty if children.any(is_empty) => :element(tag, children.filter(n => not is_empty(n)))
+    :merge_nested if children is [:element(inner, _)] and inner == tag => children[0]
+    else => none
+  }
+}
+
+fn is_empty(node: Node) -> Bool { node is :element(_, []) }
+
+// Writes an outline such as p[em["Hello"]].
+pub fn show(take node: Node) -> Text {
+  rewrite.fold<Node, NodeHead, Text>(node_shape, node, (head, children) => match head {
+    :text(text) => "\"{text}\""
+    :tag(tag) => "{tag}[{children.join(" ")}]"
+  })
+}
