@@ -17,7 +17,7 @@ fn watch_a_loop() {
   Console.print("Commuting never finishes, but can be watched a step at a time")
   var outcome = rewrite.normalize(expr_shape, expr, [Rule.commute], 0, expressions.apply)
   while outcome is :exhausted(paused) and paused.steps() < 3 {
-    Console.print("  step {paused.steps()}: {show(paused.tree())}")
+    Console.print("  step {paused.steps()}: {show((copy paused).tree())}")
     outcome = paused.resume(1, expressions.apply)
   }
 }

@@ -1,0 +1,127 @@
+// Runs every call on a million nodes, outside the tests' simulation. Work that was quadratic in a
+// tree's depth or width would take hours.
+import rewrite { Children, Outcome, Shape, Strategy }
+
+const million = 1_000_000
+
+data Node { value: Int, children: List<Node> }
+
+const node_shape = Shape<Node, Int> { split: split_node, rebuild: rebuild_node }
+
+fn split_node(take node: Node) -> (Int, List<Node>) { (node.value, take node.children) }
+
+fn rebuild_node(take value: Int, edit children: Children<Node>) -> Node {
+  Node { value, children: children.rest() }
+}
+
+// Copying one of these takes constant time, so a rule can cheaply keep a large subtree.
+type Shared = end | link(Int, Frozen<Shared>)
+
+const shared_shape = Shape<Shared, Int?> { split: split_shared, rebuild: rebuild_shared }
+
+fn split_shared(take shared: Shared) -> (Int?, List<Shared>) {
+  if shared is :link(value, rest) { (value, [rest.value]) } else { (none, []) }
+}
+
+fn rebuild_shared(take head: Int?, edit children: Children<Shared>) -> Shared {
+  if head is some(value) { :link(value, Frozen.of(children.next())) } else { :end }
+}
+
+type Rule = leaf_to_two | flip
+
+fn apply(rule: Rule, node: Node) -> Node? {
+  if not node.children.is_empty() { return none }
+  match rule {
+    :leaf_to_two => if node.value == 1 { Node { value: 2, children: [] } } else { none }
+    :flip => Node { value: -node.value, children: [] }
+  }
+}
+
+// A spine a million deep, with a leaf beside each of its nodes. Every value is 1.
+fn deep_tree() -> Node {
+  rewrite.unfold(node_shape, million, 2 * million + 1, n => {
+    if n == 0 { (1, []) } else { (1, [n - 1, 0]) }
+  })
+}
+
+fn wide_tree() -> Node {
+  rewrite.unfold(node_shape, million, million + 1, n => (1, List.filled(n, 0)))
+}
+
+fn total(take node: Node) -> Int {
+  rewrite.fold<Node, Int, Int>(node_shape, node, (value, totals) => value + totals.sum())
+}
+
+fn finished_total(take outcome: Outcome<Node, Int, Rule>) -> Int {
+  match take outcome {
+    :finished(tree, _) => total(tree)
+    :exhausted(_) => panic("the run should have finished")
+  }
+}
+
+fn total_a_step_at_a_time() -> Int {
+  var outcome = rewrite.normalize(node_shape, deep_tree(), [Rule.leaf_to_two], 0, apply)
+  while outcome is :exhausted(paused) { outcome = paused.resume(1, apply) }
+  finished_total(outcome)
+}
+
+fn total_when_exhausted(take tree: Node, budget: Int) -> Int {
+  match take rewrite.normalize(node_shape, tree, [Rule.flip], budget, apply) {
+    :finished(_, _) => panic("flipping never finishes")
+    :exhausted(paused) => total(paused.tree())
+  }
+}
+
+fn total_by_a_deep_strategy() -> Int {
+  var strategy = Strategy<Rule>.rule(:leaf_to_two)
+  for _ in 0..million { strategy = :sequence([strategy, :rule(:flip)]) }
+  finished_total(
+    rewrite.run(node_shape, Node { value: 1, children: [] }, strategy, 2 * million, apply)
+  )
+}
+
+// Every rewrite here keeps all of the chain that's below it.
+fn steps_to_drop_odd_links() -> Int {
+  chain = rewrite.unfold(shared_shape, million, million + 1, n => {
+    if n == 0 { (none, []) } else { (n, [n - 1]) }
+  })
+
+  strategy = Strategy<Text>.repeat(:bottom_up(:rule("drop odd")))
+  outcome = rewrite.run(shared_shape, chain, strategy, million, (_, shared) => {
+    if shared is :link(value, rest) and value % 2 == 1 { rest.value } else { none }
+  })
+
+  if outcome is :finished(_, steps) { steps } else { panic("the run should have finished") }
+}
+
+fn check<E>(title: Str, expected: Int, work: fn() -> Int fails E) fails E {
+  start = Clock.monotonic()
+  answer = work()
+  if answer != expected { panic("a large run gave the wrong answer") }
+  Console.print("{title}: {(Clock.monotonic() - start).ms()} ms")
+}
+
+fn main() {
+  check("unfold and fold, deep", 2 * million + 1, () => total(deep_tree()))
+  check("unfold and fold, wide", million + 1, () => total(wide_tree()))
+
+  rule = Strategy<Rule>.rule(:leaf_to_two)
+  traversals: List<Strategy<Rule>> = [:top_down(rule), :bottom_up(rule), :innermost(rule)]
+  for strategy in traversals {
+    check("{strategy}, deep", 3 * million + 2, () => {
+      finished_total(rewrite.run(node_shape, deep_tree(), strategy, million + 1, apply))
+    })
+
+    check("{strategy}, wide", 2 * million + 1, () => {
+      finished_total(rewrite.run(node_shape, wide_tree(), strategy, million, apply))
+    })
+  }
+
+  check("a million resumes", 3 * million + 2, total_a_step_at_a_time)
+  check("exhausted at the bottom", 2 * million - 1, () => {
+    total_when_exhausted(deep_tree(), million + 1)
+  })
+
+  check("a deep strategy", 2, total_by_a_deep_strategy)
+  check("shared subtrees", million / 2, steps_to_drop_odd_links)
+}
