@@ -1,7 +1,7 @@
 // Recursion that keeps its stack on the heap. Folds and unfolds are both made from it.
 
 // A call of the recursion that's waiting for its children's answers.
-type Call<Seed, Head, Answer> {
+internal data Call<Seed, Head, Answer> {
   head: Head,
   answers: List<Answer>,
   waiting: List<Seed>,  // The next one is last.
@@ -36,7 +36,7 @@ pub fn recurse<Seed, Head, Answer, E>(
   }
 }
 
-fn Call.new(take parts: (Head, List<Seed>)) -> Call<Seed, Head, Answer> {
+internal fn Call.new(take parts: (Head, List<Seed>)) -> Call<Seed, Head, Answer> {
   (head, seeds) = take parts
   var call = Call<Seed, Head, Answer> { head, answers: [], waiting: seeds }
   call.waiting.reverse()

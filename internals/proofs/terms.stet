@@ -1,0 +1,19 @@
+// The tree that the proofs are about. A proof covers only the types that it's given, so this one
+// can have any shape. Likewise, the proofs stand in for a user's function with a table of its
+// answers, since some table agrees with any pure function on all the calls that a run makes.
+//
+// A loop's invariants can't be written in the generic code, where they'd have to hold for every
+// closure that this project passes. So each loop is repeated in this folder with its invariants,
+// and `claim same as` proves that whenever the real code returns or fails, the annotated function
+// does the same. Its claims are therefore true of the real code.
+import rewrite { Children, Shape }
+
+pub data Term { symbol: Int, children: List<Term> }
+
+pub const term_shape = Shape<Term, Int> { split: split_term, rebuild: rebuild_term }
+
+fn split_term(take term: Term) -> (Int, List<Term>) { (term.symbol, take term.children) }
+
+fn rebuild_term(take symbol: Int, edit children: Children<Term>) -> Term {
+  Term { symbol, children: children.rest() }
+}
