@@ -26,6 +26,11 @@ type Parent<Tree: Owned, Head: Owned> {
   waiting: List<Tree>,  // The next one is last.
 }
 
+pub type Progress<Tree: Owned, Head: Owned, Label: Owned + Copy> =
+  | moved(Machine<Tree, Head, Label>)
+  | found(Machine<Tree, Head, Label>, Tree)  // A rule would replace the focus with this.
+  | finished(Tree, Int)
+
 pub fn Machine.new(
   shape: Shape<Tree, Head>,
   take tree: Tree,
@@ -34,42 +39,42 @@ pub fn Machine.new(
   Machine { shape, ops: take program.ops, next: program.start, focus: tree, frames: [], steps: 0 }
 }
 
-// Runs until a rule applies, and returns what that rule would replace the focus with. It returns
-// none if the program finishes first.
-pub fn Machine.find_rewrite<Tree: Owned, Head: Owned, Label: Owned + Copy, E>(
+// Runs the next op. That may move the focus, but it never changes the whole tree.
+pub fn Machine.advance<Tree: Owned, Head: Owned, Label: Owned + Copy, E>(
   take self,
   apply: fn(Label, Tree) -> Tree? fails E,
-) -> (Machine<Tree, Head, Label>, Tree?) fails E {
-  loop {
-    match @ops[@next] {
-      :rules(labels) => {
-        replacement = first_rewrite(labels, @focus, apply)
-        @next = programs.finish
-        if replacement is not none { return (self, replacement) }
-      }
-      :branch(branch) => {
-        @frames.push(:branch(branch, @steps))
-        @next = branch.first
-      }
-      :children(op) => {
-        (head, children) = @shape.split(take @focus)
-        var parent = Parent<Tree, Head> { op, head, visited: [], waiting: children }
-        parent.waiting.reverse()
-        (@focus, @next) = parent.visit_next(@shape, edit @frames)
-      }
-      :finish => {
-        frame = @frames.pop() else return (self, none)
-        match take frame {
-          :branch(branch, steps_before) => {
-            @next = if @steps > steps_before { branch.if_rewritten } else { branch.otherwise }
-          }
-          :parent(parent) => {
-            (@focus, @next) = parent.with_visited(take @focus).visit_next(@shape, edit @frames)
-          }
+) -> Progress<Tree, Head, Label> fails E {
+  match @ops[@next] {
+    :rules(labels) => {
+      found = first_rewrite(labels, @focus, apply)
+      @next = programs.finish
+      replacement = take found else return :moved(self)
+      return :found(self, replacement)
+    }
+    :branch(branch) => {
+      @frames.push(:branch(branch, @steps))
+      @next = branch.first
+    }
+    :children(op) => {
+      (head, children) = @shape.split(take @focus)
+      var parent = Parent<Tree, Head> { op, head, visited: [], waiting: children }
+      parent.waiting.reverse()
+      (@focus, @next) = parent.visit_next(@shape, edit @frames)
+    }
+    :finish => {
+      frame = @frames.pop() else return :finished(take @focus, @steps)
+      match take frame {
+        :branch(branch, steps_before) => {
+          @next = if @steps > steps_before { branch.if_rewritten } else { branch.otherwise }
+        }
+        :parent(parent) => {
+          (@focus, @next) = parent.with_visited(take @focus).visit_next(@shape, edit @frames)
         }
       }
     }
   }
+
+  :moved(self)
 }
 
 fn Parent.with_visited(take self, take child: Tree) -> Parent<Tree, Head> {
@@ -103,7 +108,7 @@ fn first_rewrite<Tree: Owned, Label: Owned + Copy, E>(
   none
 }
 
-// Makes the rewrite that `find_rewrite` returned.
+// Makes the rewrite that `advance` found.
 pub fn Machine.rewrite(edit self, take replacement: Tree) {
   @focus = replacement
   @steps += 1

@@ -24,14 +24,16 @@ pub fn spend<Tree: Owned, Head: Owned, Label: Owned + Copy, E>(
 ) -> Outcome<Tree, Head, Label> fails E {
   var machine = start, left = budget
   loop {
-    (searched, found) = machine.find_rewrite(apply)
-    machine = searched
-    steps = machine.steps
-    replacement = (take found) else return :finished(machine.into_tree(), steps)
-    if left == 0 { return :exhausted(Paused { machine, replacement }) }
-
-    machine.rewrite(replacement)
-    left -= 1
+    match take machine.advance(apply) {
+      :moved(moved) => machine = moved
+      :found(ready, replacement) => {
+        machine = ready
+        if left == 0 { return :exhausted(Paused { machine, replacement }) }
+        machine.rewrite(replacement)
+        left -= 1
+      }
+      :finished(tree, steps) => return :finished(tree, steps)
+    }
   }
 }
 
