@@ -4,22 +4,22 @@
 import ./programs { Branch, Op, OpId, Program }
 import ./shapes { Shape }
 
-pub type Machine<Tree: Owned, Head: Owned, Label: Owned + Copy> {
+pub data Machine<Tree: Owned, Head: Owned, Label: Owned + Copy> {
   shape: Shape<Tree, Head>,
   ops: List<Op<Label>>,
   next: OpId,
   focus: Tree,                      // The subtree that `next` is about to run on.
   frames: List<Frame<Tree, Head>>,  // What to do as each op finishes, innermost last.
-  pub readonly steps: Int,
+  steps: Int,
 }
 
-type Frame<Tree: Owned, Head: Owned> =
+pub type Frame<Tree: Owned, Head: Owned> =
   | branch(Branch, Int)  // The number is the machine's steps when the branch began.
   | parent(Parent<Tree, Head>)
 
 // An ancestor of the focus, which has been split so that `op` can run on each of its children. The
 // child that's being visited is in neither list.
-type Parent<Tree: Owned, Head: Owned> {
+pub data Parent<Tree: Owned, Head: Owned> {
   op: OpId,
   head: Head,
   visited: List<Tree>,
@@ -116,8 +116,8 @@ pub fn Machine.rewrite(edit self, take replacement: Tree) {
 
 // Rebuilds each of the focus's ancestors, and returns the whole tree.
 pub fn Machine.into_tree(take self) -> Tree {
-  var tree = take @focus
-  while @frames.pop() is some(frame) {
+  var tree = take @focus, frames = take @frames
+  while frames.pop() is some(frame) {
     match take frame {
       :branch(_, _) => {}
       :parent(parent) => tree = parent.around(tree, @shape)
@@ -127,7 +127,7 @@ pub fn Machine.into_tree(take self) -> Tree {
   tree
 }
 
-fn Parent.around(take self, take child: Tree, shape: Shape<Tree, Head>) -> Tree {
+pub fn Parent.around(take self, take child: Tree, shape: Shape<Tree, Head>) -> Tree {
   @waiting.reverse()
   @visited.push(child)
   @visited.append(take @waiting)

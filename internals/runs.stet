@@ -13,8 +13,8 @@ pub type Outcome<Tree: Owned, Head: Owned, Label: Owned + Copy> =
 // A run that found a rewrite, and had no budget left to make it. It keeps the replacement, so that
 // resuming doesn't ask the same rule twice.
 pub type Paused<Tree: Owned, Head: Owned, Label: Owned + Copy> {
-  machine: Machine<Tree, Head, Label>,
-  replacement: Tree,
+  internal machine: Machine<Tree, Head, Label>,
+  internal replacement: Tree,
 }
 
 pub fn spend<Tree: Owned, Head: Owned, Label: Owned + Copy, E>(
