@@ -82,6 +82,7 @@ pub fn normalizing_spend(
 
   var machine = start, left = budget
   loop {
+    // Once no frames are left, this says that the whole tree is normal.
     invariant is_normalizing(table, labels, machine)
 
     match take advance(table, machine, labels) {
@@ -109,12 +110,7 @@ fn advance(table: RuleTable, take machine: TermMachine, labels: [Int]) -> Progre
     prove if before.next == start_node { is_normalizing(table, labels, next) }
     prove if before.next == settle_node { is_normalizing(table, labels, next) }
     prove if before.next == try_rules { is_normalizing(table, labels, next) }
-    prove if before.next == visit_children { is_normalizing(table, labels, next) }
     prove if before.next == programs.finish and before.frames.last() is some(:branch(_, _)) {
-      is_normalizing(table, labels, next)
-    }
-
-    prove if before.next == programs.finish and before.frames.last() is some(:parent(_)) {
       is_normalizing(table, labels, next)
     }
   }

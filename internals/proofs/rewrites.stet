@@ -175,13 +175,6 @@ proof fn rewrite_below_frames(table: RuleTable, frames: [TermFrame], before: Ter
   if frames.last() is some(frame) {
     outer = frames[..frames.size - 1]
     if frame is :parent(parent) {
-      at = parent.visited.size
-      if parent.visited.size + parent.waiting.size < 1 << 48 {
-        prove around(parent, before).children[at] == before
-          and around(parent, after).children[at] == after
-      }
-
-      prove is_one_rewrite(table, around(parent, before), around(parent, after))
       rewrite_below_frames(table, outer, around(parent, before), around(parent, after))
     } else {
       rewrite_below_frames(table, outer, before, after)

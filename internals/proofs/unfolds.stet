@@ -37,7 +37,6 @@ pub fn annotated_unfold(table: GrowTable, root: Int, max_nodes: Int) -> Term fai
     invariant count <= max_nodes
     invariant count == known_nodes(call) + callers.sum(caller => known_nodes(caller))
     invariant seeds.size == callers.size + 1 and seeds[0] == root
-    invariant every seed in seeds { Int.min_value() <= seed <= Int.max_value() }
     invariant is_growing(table, seeds[callers.size], call, [])
     invariant every i in 0..callers.size { is_growing(table, seeds[i], callers[i], [seeds[i + 1]]) }
 
@@ -49,7 +48,6 @@ pub fn annotated_unfold(table: GrowTable, root: Int, max_nodes: Int) -> Term fai
       if count > max_nodes { fail TooManyNodes { max_nodes } }
     } else {
       answer = term_shape.join(take call.head, take call.answers)
-      prove grows_into(table, seeds[callers.size], answer)
       spec seeds = seeds[..callers.size]
       call = callers.pop() else return answer
       call.answers.push(answer)

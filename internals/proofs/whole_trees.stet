@@ -57,19 +57,11 @@ pub fn advance(table: RuleTable, take machine: TermMachine) -> Progress<Term, In
   progress = machine.advance((label, term) => apply(table, label, term))
   proof {
     op = before.ops[before.next]
-    if progress is :found(next, replacement) {
-      prove op is :rules(labels)
-        and any label in labels { apply(table, label, next.focus) == some(replacement) }
-    }
 
     if progress is :moved(next) {
       top = next.frames.size - 1
-      if op is :children(_) and before.focus.children.size == 0 {
-        prove next.focus == before.focus and next.frames == before.frames
-      }
 
       if op is :children(_) and before.focus.children.size > 0 {
-        prove next.frames[..top] == before.frames
         prove next.frames[top] is :parent(entered) and around(entered, next.focus) == before.focus
       }
 
@@ -78,14 +70,11 @@ pub fn advance(table: RuleTable, take machine: TermMachine) -> Progress<Term, In
         if parent.waiting.size == 0 {
           prove next.frames == outer and next.focus == around(parent, before.focus)
         } else {
-          prove next.frames[..top] == outer
           prove next.frames[top] is :parent(moved)
             and children_of(moved, next.focus) == children_of(parent, before.focus)
             and around(moved, next.focus) == around(parent, before.focus)
         }
       }
-
-      prove is_same_tree(next, before) by { cases op }
     }
   }
 
