@@ -112,6 +112,21 @@ pub fn annotated_resume(
   annotated_spend(table, machine, budget - 1, origin)
 }
 
+pub fn paused_tree(take paused: TermPaused) -> Term { paused.tree() }
+
+// The claims here are about a paused run's machine, and these two are what a user sees of it.
+pub fn annotated_paused_tree(take paused: TermPaused) -> Term {
+  proved require is_well_formed(paused.machine)
+  claim same as paused_tree
+  claim result == machine_tree(paused.machine)
+
+  whole_trees.annotated_into_tree(take paused.machine)
+}
+
+pub proof fn paused_steps_are_the_machines(paused: TermPaused) {
+  claim paused.steps() == paused.machine.steps
+}
+
 pub fn spend(table: RuleTable, take start: TermMachine, budget: Budget) -> TermOutcome {
   runs.spend(start, budget, (label, subtree) => apply(table, label, subtree))
 }
