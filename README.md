@@ -1,2 +1,113 @@
 # rewrite
-Stack-safe folds, unfolds and rewriting strategies for any recursive type.
+A Stet package that folds, unfolds and rewrites any recursive type, however deep its values are. You supply two functions, which take a node apart and rebuild it. Rewriting strategies are plain data, and every run has a budget of steps.
+
+Add it with `stet add PATH/TO/THIS/FOLDER trees/rewrite`. Then:
+
+```stet
+import trees/rewrite { Children, Shape }
+
+type Expr = number(Int) | variable(Text) | add(Expr, Expr)
+type Operator = number(Int) | variable(Text) | add  // A node's head: all of it but its children.
+
+fn split(take expr: Expr) -> (Operator, List<Expr>) {
+  match take expr {
+    :number(n) => (:number(n), [])
+    :variable(name) => (:variable(name), [])
+    :add(a, b) => (:add, [a, b])
+  }
+}
+
+fn rebuild(take operator: Operator, edit children: Children<Expr>) -> Expr {
+  match take operator {
+    :number(n) => :number(n)
+    :variable(name) => :variable(name)
+    :add => :add(children.next(), children.next())  // Or take them all, with children.rest().
+  }
+}
+
+const shape = Shape<Expr, Operator> { split, rebuild }
+
+type Rule = add_numbers | drop_zero
+
+// Returns what to replace a subtree with, or none to decline.
+fn apply(rule: Rule, expr: Expr) -> Expr? {
+  match rule {
+    :add_numbers if expr is :add(:number(a), :number(b)) => :number(try a.checked_add(b))
+    :drop_zero if expr is :add(a, :number(0)) => a
+    else => none
+  }
+}
+
+fn show(take expr: Expr) -> Text {
+  rewrite.fold<Expr, Operator, Text>(shape, expr, (operator, operands) => match operator {
+    :number(n) => "{n}"
+    :variable(name) => name
+    :add => "({operands.join(" + ")})"
+  })
+}
+
+fn main() {
+  expr = Expr.add(:variable("x"), :add(:number(2), :number(-2)))
+  match rewrite.normalize(shape, expr, [Rule.add_numbers, :drop_zero], 100, apply) {
+    :finished(simplest, steps) => Console.print("{show(simplest)}, in {steps} steps")  // x, in 2 steps
+    :exhausted(paused) => Console.print("only got as far as {show(paused.tree())}")
+  }
+}
+```
+demo/main.stet is a longer program, which also unfolds, resumes a run and tidies markup.
+
+| Call | What it does |
+|-|-|
+| `fold(shape, tree, combine)` | Combines each node's head with its children's answers. It takes the tree, so one that you go on using is copied once. |
+| `fold_borrowed(tree, children, combine)` | The same with no copy, given a function that returns a node's children as a `List<read Tree>`. |
+| `unfold(shape, seed, max_nodes, grow)` | Grows a tree, where `grow` turns a seed into a head and more seeds. It fails with `TooManyNodes` if the tree would have more than `max_nodes`. |
+| `run(shape, tree, strategy, budget, apply)` | Rewrites by a strategy, and returns `:finished(tree, steps)` or `:exhausted(paused)`. |
+| `normalize(shape, tree, labels, budget, apply)` | Rewrites until no rule applies anywhere. It's a run of `:innermost(:rules(labels))`. |
+| `paused.tree()`, `paused.steps()` | The whole tree as it stands, and the steps taken so far. |
+| `paused.resume(budget, apply)` | Carries on from exactly where the run stopped. Steps are counted from the run's start. |
+
+If `combine`, `grow` or `apply` fails, the call stops and passes that failure on.
+
+`split` and `rebuild` have to undo each other, so `rebuild` mustn't simplify or reorder anything. It's a panic if `rebuild` takes more children than there are, or leaves some.
+
+## Strategies
+A strategy never fails. It makes some rewrites or none, and a rewrite is never undone. Children are visited from left to right.
+
+| Strategy | What it does to a subtree |
+|-|-|
+| `:rule(label)` | Tries that rule once, at the subtree's root. |
+| `:rules([a, b])` | Makes one rewrite there, by the first of those rules that applies. |
+| `:sequence([s, t])` | Runs each in turn, whether or not the others rewrite anything. |
+| `:choice([s, t])` | Runs each in turn, until one rewrites something. |
+| `:repeat(s)` | Runs `s` until it rewrites nothing. |
+| `:top_down(s)` | Runs `s` on the root, and then does the same for each child of the result. |
+| `:bottom_up(s)` | Does the same for each child, and then runs `s` on the root. |
+| `:innermost(s)` | Like `:bottom_up`, but starts again on a subtree whenever `s` rewrites it. |
+
+They nest, as in `:sequence([:top_down(:rule(:rename)), :innermost(:rules([:merge, :drop]))])`.
+
+## Budgets and costs
+**A step is one rewrite,** even one that returns the same tree. A rule that declines costs nothing. A run is exhausted only when a rule has applied and there's no step left for it, so a budget of 0 asks whether there's anything to do. The budget doesn't limit the tree's size: a rule that doubles a subtree can fill memory in 40 steps.
+
+The package moves subtrees and never copies them, so a fold, an unfold or one traversal takes linear time: about 0.3 s for two million nodes that are a million deep. Three things can cost more:
+- A rule copies the parts of its subtree that it keeps. If those are large, hold children as `Frozen` values, as test/large.stet does.
+- `:innermost` and `normalize` traverse each replacement again, which is quadratic if most rewrites keep most of a deep tree. With the example's types, 10,000 such rewrites in a tree that's 20,000 deep take 9 s. `:repeat(:bottom_up(s))` also ends only where `s` rewrites nothing, and is faster if a few passes are enough.
+- A list pattern copies what it matches. If a fold's answers are large, move them out with `answers.remove(0)`.
+
+Stet's own `==`, hashing and printing of a recursive value do use the call stack, so on a very deep tree use a fold instead.
+
+## What's proved
+The proofs, in internals/proofs/, are about one tree type, which has an Int and any number of children at each node. They cover any tree, strategy and budget, with `combine`, `grow` and `apply` looking their answers up in any table. They're about calls that return.
+- `fold` gives the answer of ordinary recursion.
+- A tree from `unfold` is the one that ordinary recursion grows, and has at most `max_nodes` nodes.
+- The tree from `run`, `normalize` or `resume`, finished or exhausted, can be reached from the original by exactly the reported number of rewrites. Each replaces one subtree with what `apply` gives for it under some label.
+- A run never takes more steps than its budget. It's exhausted only if it has taken them all and a rule still applies somewhere.
+- When `normalize` finishes, at once or after any number of resumes, every one of its labels declines every subtree.
+
+## What's only tested
+- That depth doesn't overflow the stack, on trees and strategies that are a million deep, and that every run ends without a panic.
+- That each strategy tries the labels and subtrees that the table above says, in that order, and that resuming changes nothing. Both are compared with a plain recursive interpreter.
+- That `unfold` refuses only trees that are too large.
+- `fold_borrowed`, the order of a fold's or an unfold's calls, closures that fail, and other tree types.
+
+That `rebuild` takes exactly its children is checked on every call. Nothing checks that it undoes `split`.
