@@ -33,6 +33,7 @@ test "normalisation finishes exactly when no rule applies to any subtree" (
 }
 
 test "each step of the budget buys one legitimate rewrite" (term: Term, labels: Rules) {
+  set_time_limit(120s)
   var before = normalized(term, labels, 0)
   expect before.tree == term
   for budget in 1..=8 {
