@@ -94,6 +94,40 @@ fn steps_to_drop_odd_links() -> Int {
   if outcome is :finished(_, steps) { steps } else { panic("the run should have finished") }
 }
 
+// One copy is rebuilt, another is resumed, and the original is dropped.
+fn total_from_a_copied_pause() -> Int {
+  match take rewrite.normalize(node_shape, deep_tree(), [Rule.leaf_to_two], 1, apply) {
+    :finished(_, _) => panic("one step isn't enough")
+    :exhausted(paused) => {
+      total(paused.tree()) + finished_total(paused.resume(million, apply)) + paused.steps()
+    }
+  }
+}
+
+data Refused {}
+
+// Each call fails at the deepest node, and has to drop the million that are above it.
+fn failures_at_the_bottom() -> Int {
+  var failures = 0
+  _ = rewrite.fold<Node, Int, Int>(node_shape, deep_tree(), (_, _) => fail Refused {}) catch _ {
+    failures += 1
+  }
+
+  _ = rewrite.unfold(node_shape, million, 3 * million, n => {
+    if n == 0 { fail Refused {} }
+    (1, [n - 1, 0])
+  }) catch Refused(_) {
+    failures += 1
+  }
+
+  tree = deep_tree()
+  _ = rewrite.normalize(node_shape, tree, [Rule.flip], 1, (_, _) => fail Refused {}) catch _ {
+    failures += 1
+  }
+
+  failures
+}
+
 fn check<E>(title: Str, expected: Int, work: fn() -> Int fails E) fails E {
   start = Clock.monotonic()
   answer = work()
@@ -122,6 +156,8 @@ fn main() {
     total_when_exhausted(deep_tree(), million + 1)
   })
 
+  check("a copied pause", 5 * million + 5, total_from_a_copied_pause)
+  check("failures at the bottom", 3, failures_at_the_bottom)
   check("a deep strategy", 2, total_by_a_deep_strategy)
   check("shared subtrees", million / 2, steps_to_drop_odd_links)
 }

@@ -54,3 +54,9 @@ pub fn chain(symbol: Symbol, depth: Int, leaf: Symbol) -> Term {
   for _ in 0..depth { term = Term { symbol, children: [term] } }
   term
 }
+
+pub fn count_of(take term: Term, wanted: Symbol) -> Int {
+  rewrite.fold<Term, Symbol, Int>(term_shape, term, (symbol, counts) => {
+    Int(symbol == wanted) + counts.sum()
+  })
+}

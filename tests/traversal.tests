@@ -1,6 +1,6 @@
 import rewrite { Strategy }
 import ./rules { Rule, apply, ending_of, summary }
-import ./terms { Symbol, Term, chain, great_depth, term_shape }
+import ./terms { chain, count_of, great_depth, term_shape }
 
 const a_to_b: Strategy<Rule> = :rule(:rename(:a, :b))
 const spread_b: Strategy<Rule> = :rule(:absorb(:a, :b))
@@ -29,12 +29,6 @@ test "a rewrite anywhere below counts for a choice or a repeat" {
   expect summary("c(a)", :choice([:top_down(a_to_b), :rule(:unwrap(:c))]))
     == "finished at c(b) after 1"
   expect summary("a(a(a(b)))", :repeat(:top_down(spread_b))) == "finished at b(b(b(b))) after 3"
-}
-
-fn count_of(take term: Term, wanted: Symbol) -> Int {
-  rewrite.fold<Term, Symbol, Int>(term_shape, term, (symbol, counts) => {
-    Int(symbol == wanted) + counts.sum()
-  })
 }
 
 test "a very deep tree is traversed, and is whole if the run stops at the bottom" {
