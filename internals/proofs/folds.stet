@@ -60,4 +60,4 @@ spec fn root_answer(table: CombineTable, callers: [FoldCall], answer: Int) -> In
   root_answer(table, callers[..callers.size - 1], answer_of(table, caller, [answer]))
 }
 
-spec fn fits(number: Int) -> Bool { Int.min_value() <= number <= Int.max_value() }
+pub spec fn fits(number: Int) -> Bool { Int.min_value() <= number <= Int.max_value() }

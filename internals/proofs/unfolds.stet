@@ -1,4 +1,5 @@
-// Proves that an unfold grows the tree of ordinary recursion, and keeps to its limit.
+// Proves that an unfold grows the tree of ordinary recursion, keeps to its limit, and refuses only
+// trees that are over it.
 import rewrite { TooManyNodes }
 import ../recursion { Call }
 import ./terms { Term, term_shape }
@@ -19,7 +20,18 @@ spec fn grows_into(table: GrowTable, seed: Int, term: Term) -> Bool {
     and every i in 0..seeds.size { grows_into(table, seeds[i], term.children[i]) }
 }
 
-spec fn node_count(term: Term) -> Int { 1 + term.children.sum(child => node_count(child)) }
+spec fn node_count(term: Term) -> Int {
+  claim result >= 1
+
+  1 + term.children.sum(child => node_count(child))
+}
+
+// A seed that grows forever has no tree, so it's too large for any limit.
+spec fn is_too_large(table: GrowTable, seed: Int, max_nodes: Int) -> Bool {
+  every term: Term {
+    if grows_into(table, seed, term) { node_count(term) > max_nodes }
+  }
+}
 
 type GrowCall = Call<Int, Int, Term>
 
@@ -27,11 +39,14 @@ pub fn annotated_unfold(table: GrowTable, root: Int, max_nodes: Int) -> Term fai
   claim same as unfold
   claim if succeeds { grows_into(table, root, result) }
   claim if succeeds { node_count(result) <= max_nodes }
+  claim if fails { is_too_large(table, root, max_nodes) }
+  claim if fails TooManyNodes(failure) { failure.max_nodes == max_nodes }
 
   spec var seeds: [Int] = [root]  // The seed of each caller, and then that of the call.
   var callers = List<GrowCall>()
   var call = GrowCall.new(grow(table, root))
   var count = 1 + call.waiting.size
+  proof call_is_counted(table, root, call, [], 0)
   if count > max_nodes { fail TooManyNodes { max_nodes } }
   loop {
     invariant count <= max_nodes
@@ -45,6 +60,8 @@ pub fn annotated_unfold(table: GrowTable, root: Int, max_nodes: Int) -> Term fai
       callers.push(call)
       call = Call.new(grow(table, seed))
       count += call.waiting.size
+      proof call_is_counted(table, seed, call, [], 0)
+      proof callers_are_counted(table, seeds, callers, known_nodes(call))
       if count > max_nodes { fail TooManyNodes { max_nodes } }
     } else {
       answer = term_shape.join(take call.head, take call.answers)
@@ -70,4 +87,56 @@ spec fn is_growing(table: GrowTable, seed: Int, call: GrowCall, running: [Int]) 
     and (every i in 0..done { grows_into(table, seeds[i], call.answers[i]) })
     and (every i in 0..running.size { running[i] == seeds[done + i] })
     and every i in 0..call.waiting.size { call.waiting[i] == seeds[seeds.size - 1 - i] }
+}
+
+proof fn grows_one_way(table: GrowTable, seed: Int, a: Term, b: Term) {
+  require grows_into(table, seed, a), grows_into(table, seed, b)
+  claim node_count(a) == node_count(b)
+
+  prove every i in 0..a.children.size {
+    node_count(a.children[i]) == node_count(b.children[i])
+  } by {
+    grows_one_way(table, grow(table, seed).1[i], a.children[i], b.children[i])
+  }
+}
+
+// Every node that a call has counted is in its seed's tree, as are the `below` nodes that have been
+// counted for the child that's running.
+proof fn call_is_counted(table: GrowTable, seed: Int, call: GrowCall, running: [Int], below: Int) {
+  require is_growing(table, seed, call, running)
+  require running.size <= 1
+  require if running.first() is some(child) {
+    is_too_large(table, child, below - 1)
+  } else {
+    below == 0
+  }
+
+  claim is_too_large(table, seed, known_nodes(call) + below - 1)
+
+  prove every term: Term {
+    if grows_into(table, seed, term) { node_count(term) >= known_nodes(call) + below }
+  } by {
+    done = call.answers.size
+    children = term.children
+    prove every i in 0..done { node_count(children[i]) == node_count(call.answers[i]) } by {
+      grows_one_way(table, grow(table, seed).1[i], children[i], call.answers[i])
+    }
+
+    prove children[..done].sum(child => node_count(child))
+      == call.answers.sum(child => node_count(child))
+    prove if running.size == 1 { node_count(children[done]) >= below }
+    prove children[done + running.size..].sum(child => node_count(child)) >= call.waiting.size
+  }
+}
+
+proof fn callers_are_counted(table: GrowTable, seeds: [Int], callers: [GrowCall], below: Int) {
+  require seeds.size == callers.size + 1, is_too_large(table, seeds[callers.size], below - 1)
+  require every i in 0..callers.size { is_growing(table, seeds[i], callers[i], [seeds[i + 1]]) }
+  claim is_too_large(table, seeds[0], below + callers.sum(caller => known_nodes(caller)) - 1)
+
+  if callers.last() is some(caller) {
+    top = callers.size - 1
+    call_is_counted(table, seeds[top], caller, [seeds[top + 1]], below)
+    callers_are_counted(table, seeds[..=top], callers[..top], below + known_nodes(caller))
+  }
 }

@@ -1,0 +1,71 @@
+// Proves that a fold of a borrowed tree gives the answer of ordinary recursion.
+import rewrite
+import ../recursion { Call }
+import ./folds { fits }
+import ./terms { Term }
+
+// Gives a node's answer, from the whole node and its children's answers.
+pub type NodeTable = Map<(Term, List<Int>), Int>
+
+fn combine(table: NodeTable, term: Term, answers: [Int]) -> Int {
+  table.get((copy term, copy answers)) else 0
+}
+
+fn children_of(term: Term) -> List<read Term> {
+  claim result.size == term.children.size
+  claim every i, child in term.children { result[i] == child }
+
+  var children = List<read Term>()
+  for child in term.children { children.push(child) }
+  children
+}
+
+pub fn fold_borrowed(table: NodeTable, term: Term) -> Int {
+  rewrite.fold_borrowed<Term, Int>(term, children_of, (node, answers) => {
+    combine(table, node, answers)
+  })
+}
+
+spec fn recursive_fold(table: NodeTable, term: Term) -> Int {
+  claim fits(result)
+
+  combine(table, term, term.children.map(child => recursive_fold(table, child)))
+}
+
+type BorrowedCall = Call<read Term, read Term, Int>
+
+pub fn annotated_fold_borrowed(table: NodeTable, term: Term) -> Int {
+  claim same as fold_borrowed
+  claim result == recursive_fold(table, term)
+
+  var callers = List<BorrowedCall>()
+  var call = BorrowedCall.new((term, children_of(term)))
+  loop {
+    invariant root_answer(table, callers, answer_of(table, call, [])) == recursive_fold(table, term)
+
+    if call.waiting.pop() is some(node) {
+      callers.push(call)
+      call = Call.new((node, children_of(node)))
+    } else {
+      answer = combine(table, call.head, call.answers)
+      call = callers.pop() else return answer
+      call.answers.push(answer)
+    }
+  }
+}
+
+// The answer that a call will have. `running` has the answer of the child that it's waiting for.
+spec fn answer_of(table: NodeTable, call: BorrowedCall, running: [Int]) -> Int {
+  claim fits(result)
+
+  later = call.waiting.reversed().map(child => recursive_fold(table, child))
+  answers = call.answers + running + later
+  is_real_list = answers.size <= 1 << 48 and every answer in answers { fits(answer) }
+  if is_real_list { combine(table, call.head, answers) } else { 0 }
+}
+
+// The answer that the root will have, if the innermost caller is given this one.
+spec fn root_answer(table: NodeTable, callers: [BorrowedCall], answer: Int) -> Int {
+  caller = callers.last() else return answer
+  root_answer(table, callers[..callers.size - 1], answer_of(table, caller, [answer]))
+}
