@@ -59,7 +59,7 @@ pub fn normalizer<Label: Owned + Copy>(labels: [Label]) -> Program<Label> {
   program
 }
 
-fn parts_of<Label: Owned + Copy>(strategy: Strategy<Label>) -> List<read Strategy<Label>> {
+internal fn parts_of<Label: Owned + Copy>(strategy: Strategy<Label>) -> List<read Strategy<Label>> {
   var parts = List<read Strategy<Label>>()
   match strategy {
     :rule(_) | :rules(_) => {}
@@ -70,22 +70,22 @@ fn parts_of<Label: Owned + Copy>(strategy: Strategy<Label>) -> List<read Strateg
   parts
 }
 
-fn Program.add(edit self, take op: Op<Label>) -> OpId {
+internal fn Program.add(edit self, take op: Op<Label>) -> OpId {
   @ops.push(op)
   @ops.size - 1
 }
 
-fn Program.add_sequence(edit self, parts: [OpId]) -> OpId {
+internal fn Program.add_sequence(edit self, parts: [OpId]) -> OpId {
   var rest = finish
   for first in reverse parts { rest = @add_then(first, rest) }
   rest
 }
 
-fn Program.add_then(edit self, first: OpId, second: OpId) -> OpId {
+internal fn Program.add_then(edit self, first: OpId, second: OpId) -> OpId {
   @add(:branch(Branch { first, if_rewritten: second, otherwise: second }))
 }
 
-fn Program.add_choice(edit self, parts: [OpId]) -> OpId {
+internal fn Program.add_choice(edit self, parts: [OpId]) -> OpId {
   var rest = finish
   for first in reverse parts {
     rest = @add(:branch(Branch { first, if_rewritten: finish, otherwise: rest }))
@@ -97,18 +97,18 @@ fn Program.add_choice(edit self, parts: [OpId]) -> OpId {
 // The ops below loop, by naming an op that's about to be added. Each way back comes after a rewrite
 // or goes down to a child, which is why a budget of rewrites ends every run.
 
-fn Program.add_repeat(edit self, body: OpId) -> OpId {
+internal fn Program.add_repeat(edit self, body: OpId) -> OpId {
   again = @ops.size
   @add(:branch(Branch { first: body, if_rewritten: again, otherwise: finish }))
 }
 
-fn Program.add_top_down(edit self, body: OpId) -> OpId {
+internal fn Program.add_top_down(edit self, body: OpId) -> OpId {
   again = @ops.size + 1
   children = @add(:children(again))
   @add_then(body, children)
 }
 
-fn Program.add_bottom_up(edit self, body: OpId) -> OpId {
+internal fn Program.add_bottom_up(edit self, body: OpId) -> OpId {
   again = @ops.size + 1
   children = @add(:children(again))
   @add_then(children, body)
@@ -116,7 +116,7 @@ fn Program.add_bottom_up(edit self, body: OpId) -> OpId {
 
 // A rewrite can make new work anywhere in its replacement, so that's then traversed from the
 // bottom.
-fn Program.add_innermost(edit self, body: OpId) -> OpId {
+internal fn Program.add_innermost(edit self, body: OpId) -> OpId {
   again = @ops.size + 2
   children = @add(:children(again))
   node = @add(:branch(Branch { first: body, if_rewritten: again, otherwise: finish }))
