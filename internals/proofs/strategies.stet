@@ -11,3 +11,14 @@ pub spec fn parts_of(strategy: IntStrategy) -> [IntStrategy] {
     :repeat(body) | :top_down(body) | :bottom_up(body) | :innermost(body) => [body]
   }
 }
+
+// Counts a strategy and all the strategies inside it.
+pub spec fn size_of(strategy: IntStrategy) -> Int {
+  claim result >= 1
+
+  match strategy {
+    :rule(_) | :rules(_) => 1
+    :sequence(parts) | :choice(parts) => 1 + parts.sum(part => size_of(part))
+    :repeat(body) | :top_down(body) | :bottom_up(body) | :innermost(body) => 1 + size_of(body)
+  }
+}

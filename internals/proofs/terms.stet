@@ -17,3 +17,9 @@ fn split_term(take term: Term) -> (Int, List<Term>) { (term.symbol, take term.ch
 fn rebuild_term(take symbol: Int, edit children: Children<Term>) -> Term {
   Term { symbol, children: children.rest() }
 }
+
+pub spec fn node_count(term: Term) -> Int {
+  claim result >= 1
+
+  1 + term.children.sum(child => node_count(child))
+}

@@ -2,7 +2,7 @@
 // trees that are over it.
 import rewrite { TooManyNodes }
 import ../recursion { Call }
-import ./terms { Term, term_shape }
+import ./terms { Term, node_count, term_shape }
 
 // Gives a seed's symbol and its children's seeds. It may have cycles, which grow forever.
 pub type GrowTable = Map<Int, (Int, List<Int>)>
@@ -18,12 +18,6 @@ spec fn grows_into(table: GrowTable, seed: Int, term: Term) -> Bool {
   term.symbol == symbol
     and term.children.size == seeds.size
     and every i in 0..seeds.size { grows_into(table, seeds[i], term.children[i]) }
-}
-
-spec fn node_count(term: Term) -> Int {
-  claim result >= 1
-
-  1 + term.children.sum(child => node_count(child))
 }
 
 // A seed that grows forever has no tree, so it's too large for any limit.
