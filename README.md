@@ -100,13 +100,15 @@ Stet's own `==`, hashing and printing of a recursive value do use the call stack
 The proofs, in internals/proofs/, are about one tree type, which has an Int and any number of children at each node. They cover any tree, strategy and budget, with `combine`, `grow` and `apply` looking their answers up in any table. They're about calls that return.
 - `fold` and `fold_borrowed` give the answer of ordinary recursion.
 - A tree from `unfold` is the one that ordinary recursion grows, and has at most `max_nodes` nodes. It fails with `TooManyNodes` only if that tree is larger, or grows forever.
+- `run` and `normalize` end just as a plain recursive interpreter of the table above does, with the same tree and steps, and finished or exhausted alike.
+- A run that's resumed any number of times, with the same `apply`, ends as one run with the sum of its budgets does.
 - The tree from `run`, `normalize` or `resume`, finished or exhausted, can be reached from the original by exactly the reported number of rewrites. Each replaces one subtree with what `apply` gives for it under some label.
 - A run never takes more steps than its budget. It's exhausted only if it has taken them all and a rule still applies somewhere.
 - When `normalize` finishes, at once or after any number of resumes, every one of its labels declines every subtree.
 
 ## What's only tested
 - That depth doesn't overflow the stack, on trees and strategies that are a million deep, and that every run ends without a panic.
-- That each strategy tries the labels and subtrees that the table above says, in that order, and that resuming changes nothing. Both are compared with a plain recursive interpreter.
+- Which calls of `apply` a run makes, and in what order, even across resumes. They're compared with a second plain interpreter.
 - The order of a fold's or an unfold's calls, closures that fail, and other tree types.
 
 That `rebuild` takes exactly its children is checked on every call. Nothing checks that it undoes `split`.

@@ -1,0 +1,256 @@
+// Proves that a run ends exactly as its strategy means it to, however often it's paused on the way.
+import rewrite { Budget }
+import ../machines { Machine }
+import ../programs
+import ../runs { Paused }
+import ./compilation { IntProgram, annotated_compile, is_compiled }
+import ./destinations {
+  destination, destination_after, exhausted_destination, progress_keeps_destination,
+}
+import ./meanings { Context, State, interpret }
+import ./moves { is_runnable }
+import ./op_meanings { ops_follow_strategy }
+import ./rewrites { TermOutcome, TermPaused }
+import ./strategies { IntStrategy }
+import ./terms { Term, term_shape }
+import ./whole_trees { RuleTable, TermMachine, machine_tree }
+import ./normal_forms
+
+// How the plain interpreter ends, given this budget all at once.
+pub spec fn meaning(table: RuleTable, origin: Term, strategy: IntStrategy, budget: Int) -> State {
+  interpret(Context { table, budget }, strategy, State { tree: origin })
+}
+
+// All that a user can see of an outcome.
+pub spec fn ending_of(outcome: TermOutcome) -> State {
+  match outcome {
+    :finished(tree, steps) => State { tree, steps }
+    :exhausted(paused) => {
+      State { tree: machine_tree(paused.machine), steps: paused.machine.steps, is_exhausted: true }
+    }
+  }
+}
+
+// What a run's budgets come to. Unlike an Int, it can be of any size.
+pub spec data Total { budget: Int }
+
+// Whether an outcome leads to the interpreter's ending, whatever more budget it's given.
+pub spec fn is_outcome_of(
+  table: RuleTable,
+  origin: Term,
+  strategy: IntStrategy,
+  outcome: TermOutcome,
+) -> Bool {
+  match outcome {
+    :finished(tree, steps) => every total: Total {
+      if total.budget >= steps {
+        meaning(table, origin, strategy, total.budget) == State { tree, steps }
+      }
+    }
+    :exhausted(paused) => is_pause_of(table, origin, strategy, paused)
+  }
+}
+
+pub spec fn is_pause_of(
+  table: RuleTable,
+  origin: Term,
+  strategy: IntStrategy,
+  paused: TermPaused,
+) -> Bool {
+  is_runnable(paused.machine) and every total: Total {
+    if total.budget >= paused.machine.steps {
+      destination_after(Context { table, budget: total.budget }, paused.machine, paused.replacement)
+        == meaning(table, origin, strategy, total.budget)
+    }
+  }
+}
+
+spec fn is_on_course(
+  table: RuleTable,
+  origin: Term,
+  strategy: IntStrategy,
+  machine: TermMachine,
+) -> Bool {
+  is_runnable(machine) and every total: Total {
+    if total.budget >= machine.steps {
+      destination(Context { table, budget: total.budget }, machine)
+        == meaning(table, origin, strategy, total.budget)
+    }
+  }
+}
+
+pub fn exact_run(
+  table: RuleTable,
+  term: Term,
+  strategy: IntStrategy,
+  budget: Budget,
+) -> TermOutcome {
+  claim same as rewrites.run
+  claim ending_of(result) == meaning(table, term, strategy, budget)
+  claim is_outcome_of(table, term, strategy, result)
+
+  exact_spend(
+    table,
+    new_machine(table, term, annotated_compile(strategy), strategy),
+    budget,
+    term,
+    strategy,
+  )
+}
+
+pub fn exact_normalize(table: RuleTable, term: Term, labels: [Int], budget: Budget) -> TermOutcome {
+  claim same as normal_forms.normalize
+  claim ending_of(result) == meaning(table, term, :innermost(:rules(labels)), budget)
+  claim is_outcome_of(table, term, :innermost(:rules(labels)), result)
+
+  strategy = IntStrategy.innermost(:rules(labels))
+  exact_spend(
+    table,
+    new_machine(table, term, programs.normalizer(labels), strategy),
+    budget,
+    term,
+    strategy,
+  )
+}
+
+pub fn exact_resume(
+  table: RuleTable,
+  take paused: TermPaused,
+  budget: Budget,
+  origin: Term,
+  strategy: IntStrategy,
+) -> TermOutcome {
+  proved require is_pause_of(table, origin, strategy, paused)
+  claim same as rewrites.resume
+  claim ending_of(result) == meaning(table, origin, strategy, paused.machine.steps + budget)
+  claim is_outcome_of(table, origin, strategy, result)
+
+  proof pause_ending(table, origin, strategy, paused)
+  if budget == 0 { return :exhausted(paused) }
+
+  var machine = take paused.machine
+  machine.rewrite(take paused.replacement)
+  exact_spend(table, machine, budget - 1, origin, strategy)
+}
+
+// Runs with the first budget, and resumes with each of the later ones for as long as it's needed.
+pub fn run_in_slices(
+  table: RuleTable,
+  term: Term,
+  strategy: IntStrategy,
+  first: Budget,
+  later: [Budget],
+) -> TermOutcome {
+  var outcome = rewrites.run(table, term, strategy, first)
+  for budget in later {
+    if outcome is :exhausted(paused) { outcome = rewrites.resume(table, paused, budget) }
+  }
+
+  outcome
+}
+
+// That ends just as one run with the whole budget does.
+pub fn exact_run_in_slices(
+  table: RuleTable,
+  term: Term,
+  strategy: IntStrategy,
+  first: Budget,
+  later: [Budget],
+) -> TermOutcome {
+  claim same as run_in_slices
+  claim ending_of(result) == meaning(table, term, strategy, first + later.sum())
+
+  var outcome = exact_run(table, term, strategy, first)
+  for at, budget in later {
+    spec spent = first + later[..at].sum()
+
+    invariant is_outcome_of(table, term, strategy, outcome)
+    invariant ending_of(outcome) == meaning(table, term, strategy, spent)
+    invariant rewrites.keeps_to(outcome, spent)
+
+    if outcome is :exhausted(paused) {
+      outcome = exact_resume(table, paused, budget, term, strategy)
+    }
+  }
+
+  outcome
+}
+
+fn new_machine(
+  table: RuleTable,
+  term: Term,
+  take program: IntProgram,
+  strategy: IntStrategy,
+) -> TermMachine {
+  proved require is_compiled(program, strategy)
+  claim is_on_course(table, term, strategy, result) and result.steps == 0
+
+  machine = Machine.new(term_shape, term, program)
+  prove every total: Total {
+    destination(Context { table, budget: total.budget }, machine)
+      == meaning(table, term, strategy, total.budget)
+  } by {
+    ops_follow_strategy(
+      Context { table, budget: total.budget },
+      machine.ops,
+      machine.next,
+      strategy,
+      State { tree: term },
+    )
+  }
+
+  machine
+}
+
+fn exact_spend(
+  table: RuleTable,
+  take start: TermMachine,
+  budget: Budget,
+  origin: Term,
+  strategy: IntStrategy,
+) -> TermOutcome {
+  proved require is_on_course(table, origin, strategy, start)
+  claim same as rewrites.spend
+  claim ending_of(result) == meaning(table, origin, strategy, start.steps + budget)
+  claim is_outcome_of(table, origin, strategy, result)
+    and rewrites.keeps_to(result, start.steps + budget)
+
+  spec limit = start.steps + budget
+  var machine = start, left = budget
+  loop {
+    invariant is_on_course(table, origin, strategy, machine)
+    invariant left >= 0 and machine.steps + left == limit
+
+    spec before = machine
+    progress = moves.advance(table, machine)
+    prove every total: Total {
+      destinations.keeps_destination(Context { table, budget: total.budget }, before, progress)
+    } by {
+      progress_keeps_destination(Context { table, budget: total.budget }, before, progress)
+    }
+
+    match take progress {
+      :moved(moved) => machine = moved
+      :found(ready, replacement) => {
+        machine = ready
+        if left == 0 {
+          paused = Paused { machine, replacement }
+          proof pause_ending(table, origin, strategy, paused)
+          return :exhausted(paused)
+        }
+
+        machine.rewrite(replacement)
+        left -= 1
+      }
+      :finished(tree, steps) => return :finished(tree, steps)
+    }
+  }
+}
+
+proof fn pause_ending(table: RuleTable, origin: Term, strategy: IntStrategy, paused: TermPaused) {
+  require is_pause_of(table, origin, strategy, paused)
+  claim ending_of(:exhausted(paused)) == meaning(table, origin, strategy, paused.machine.steps)
+
+  total = Total { budget: paused.machine.steps }
+  exhausted_destination(Context { table, budget: total.budget }, paused.machine, paused.replacement)
+}
