@@ -104,7 +104,7 @@ The proofs, in internals/proofs/, are about one tree type, which has an Int and 
 - A run that's resumed any number of times, with the same `apply`, ends as one run with the sum of its budgets does.
 - The tree from `run`, `normalize` or `resume`, finished or exhausted, can be reached from the original by exactly the reported number of rewrites. Each replaces one subtree with what `apply` gives for it under some label.
 - A run never takes more steps than its budget. It's exhausted only if it has taken them all and a rule still applies somewhere.
-- When `normalize` finishes, at once or after any number of resumes, every one of its labels declines every subtree.
+- When `normalize` finishes, at once or after any number of resumes, every one of its labels declines every subtree. So does every label in `s`, however `s` is composed, when a run of `:innermost(s)`, `:repeat(:bottom_up(s))` or `:repeat(:top_down(s))` finishes.
 
 ## What's only tested
 - That depth doesn't overflow the stack, on trees and strategies that are a million deep, and that every run ends without a panic.

@@ -1,8 +1,7 @@
 // Proves that a fold of a borrowed tree gives the answer of ordinary recursion.
 import rewrite
 import ../recursion { Call }
-import ./folds { fits }
-import ./terms { Term }
+import ./terms { Term, fits }
 
 // Gives a node's answer, from the whole node and its children's answers.
 pub type NodeTable = Map<(Term, List<Int>), Int>

@@ -1,7 +1,7 @@
 // Proves that a fold gives the answer of ordinary recursion.
 import rewrite
 import ../recursion { Call }
-import ./terms { Term, term_shape }
+import ./terms { Term, fits, term_shape }
 
 // Gives a node's answer, from its symbol and its children's answers.
 pub type CombineTable = Map<(Int, List<Int>), Int>
@@ -59,5 +59,3 @@ spec fn root_answer(table: CombineTable, callers: [FoldCall], answer: Int) -> In
   caller = callers.last() else return answer
   root_answer(table, callers[..callers.size - 1], answer_of(table, caller, [answer]))
 }
-
-pub spec fn fits(number: Int) -> Bool { Int.min_value() <= number <= Int.max_value() }

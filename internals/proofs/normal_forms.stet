@@ -1,22 +1,35 @@
 // Proves that normalisation finishes only when no rule applies anywhere, even across resumes.
 import rewrite { Budget }
-import ../machines { Machine, Progress }
-import ../programs { Branch }
-import ../runs { Paused }
-import ./rewrites { TermOutcome, TermPaused, annotated_spend, is_legitimate, keeps_to }
-import ./terms { Term, term_shape }
-import ./whole_trees { RuleTable, TermFrame, TermMachine, apply }
+import ./meanings {
+  Context, State, each_child, each_part, first_part, interpret, steps_left, with_child,
+}
+import ./outcomes {
+  Total, exact_normalize, exact_resume, exact_run, is_outcome_of, is_pause_of, meaning,
+}
+import ./rewrites { TermOutcome, TermPaused }
+import ./strategies { IntStrategy, labels_of, size_of }
+import ./terms { Term, fits, node_count }
+import ./whole_trees { RuleTable, apply }
 
 // Whether every label declines every subtree.
 spec fn is_normal(table: RuleTable, labels: [Int], term: Term) -> Bool {
-  (every label in labels { apply(table, label, term) is none })
+  all_decline(table, labels, term)
     and every child in term.children { is_normal(table, labels, child) }
 }
 
-pub fn normalize(table: RuleTable, term: Term, labels: [Int], budget: Budget) -> TermOutcome {
-  rewrite.normalize(term_shape, term, labels, budget, (label, subtree) => {
-    apply(table, label, subtree)
-  })
+spec fn all_decline(table: RuleTable, labels: [Int], term: Term) -> Bool {
+  every label in labels {
+    if fits(label) { apply(table, label, term) is none }
+  }
+}
+
+// The strategies that normalise, whatever strategy they're given to run on each subtree.
+spec fn is_normalizing(strategy: IntStrategy) -> Bool {
+  strategy is :innermost(_) or (strategy is :repeat(body) and is_traversal(body))
+}
+
+spec fn is_traversal(strategy: IntStrategy) -> Bool {
+  strategy is :top_down(_) | :bottom_up(_) | :innermost(_)
 }
 
 pub fn annotated_normalize(
@@ -25,173 +38,171 @@ pub fn annotated_normalize(
   labels: [Int],
   budget: Budget,
 ) -> TermOutcome {
-  claim same as normalize
+  claim same as rewrites.normalize
   claim if result is :finished(tree, _) { is_normal(table, labels, tree) }
-  claim if result is :exhausted(paused) { is_normalizing_pause(table, labels, paused) }
+  claim if result is :exhausted(paused) {
+    is_pause_of(table, term, :innermost(:rules(labels)), paused)
+  }
 
-  normalizing_spend(
-    table,
-    Machine.new(term_shape, term, programs.normalizer(labels)),
-    budget,
-    labels,
-  )
+  outcome = exact_normalize(table, term, labels, budget)
+  proof ends_normal(table, term, :innermost(:rules(labels)), budget)
+  outcome
 }
 
-// Normalising is a run like any other, so what's proved of those holds of it too.
-pub fn legitimate_normalize(
+pub fn normalizing_run(
   table: RuleTable,
   term: Term,
-  labels: [Int],
+  strategy: IntStrategy,
   budget: Budget,
 ) -> TermOutcome {
-  claim same as normalize
-  claim is_legitimate(table, term, result) and keeps_to(result, budget)
+  proved require is_normalizing(strategy)
+  claim same as rewrites.run
+  claim if result is :finished(tree, _) { is_normal(table, labels_of(strategy), tree) }
+  claim if result is :exhausted(paused) { is_pause_of(table, term, strategy, paused) }
 
-  proof rewrites.reached_at_once(table, term)
-  annotated_spend(table, Machine.new(term_shape, term, programs.normalizer(labels)), budget, term)
+  proof ends_normal(table, term, strategy, budget)
+  exact_run(table, term, strategy, budget)
 }
 
 pub fn normalizing_resume(
   table: RuleTable,
   take paused: TermPaused,
   budget: Budget,
-  labels: [Int],
+  origin: Term,
+  strategy: IntStrategy,
 ) -> TermOutcome {
-  proved require is_normalizing_pause(table, labels, paused)
+  proved require is_normalizing(strategy), is_pause_of(table, origin, strategy, paused)
   claim same as rewrites.resume
-  claim if result is :finished(tree, _) { is_normal(table, labels, tree) }
-  claim if result is :exhausted(again) { is_normalizing_pause(table, labels, again) }
+  claim if result is :finished(tree, _) { is_normal(table, labels_of(strategy), tree) }
+  claim if result is :exhausted(again) { is_pause_of(table, origin, strategy, again) }
 
-  if budget == 0 { return :exhausted(paused) }
-
-  var machine = take paused.machine
-  machine.rewrite(take paused.replacement)
-  normalizing_spend(table, machine, budget - 1, labels)
+  proof ends_normal(table, origin, strategy, paused.machine.steps + budget)
+  exact_resume(table, paused, budget, origin, strategy)
 }
 
-pub fn normalizing_spend(
-  table: RuleTable,
-  take start: TermMachine,
-  budget: Budget,
-  labels: [Int],
-) -> TermOutcome {
-  proved require is_normalizing(table, labels, start)
-  claim same as rewrites.spend
-  claim if result is :finished(tree, _) { is_normal(table, labels, tree) }
-  claim if result is :exhausted(paused) { is_normalizing_pause(table, labels, paused) }
+proof fn ends_normal(table: RuleTable, origin: Term, strategy: IntStrategy, budget: Int) {
+  require is_normalizing(strategy)
 
-  var machine = start, left = budget
-  loop {
-    // Once no frames are left, this says that the whole tree is normal.
-    invariant is_normalizing(table, labels, machine)
+  spec ending = meaning(table, origin, strategy, budget)
+  claim ending.is_exhausted or is_normal(table, labels_of(strategy), ending.tree)
 
-    match take advance(table, machine, labels) {
-      :moved(moved) => machine = moved
-      :found(ready, replacement) => {
-        machine = ready
-        if left == 0 { return :exhausted(Paused { machine, replacement }) }
-        machine.rewrite(replacement)
-        left -= 1
-      }
-      :finished(tree, steps) => return :finished(tree, steps)
-    }
-  }
-}
-
-fn advance(table: RuleTable, take machine: TermMachine, labels: [Int]) -> Progress<Term, Int, Int> {
-  proved require is_normalizing(table, labels, machine)
-  claim if result is :moved(next) { is_normalizing(table, labels, next) }
-  claim if result is :found(next, _) { is_about_to_rewrite(table, labels, next) }
-  claim if result is :finished(tree, _) { is_normal(table, labels, tree) }
-
-  spec before = machine
-  progress = machine.advance((label, term) => apply(table, label, term))
-  proof if progress is :moved(next) {
-    prove if before.next == start_node { is_normalizing(table, labels, next) }
-    prove if before.next == settle_node { is_normalizing(table, labels, next) }
-    prove if before.next == try_rules { is_normalizing(table, labels, next) }
-    prove if before.next == programs.finish and before.frames.last() is some(:branch(_, _)) {
-      is_normalizing(table, labels, next)
-    }
-  }
-
-  progress
-}
-
-// The ops that `programs.normalizer` makes.
-const try_rules = 1
-const visit_children = 2
-const settle_node = 3
-const start_node = 4
-
-const after_children = Branch {
-  first: visit_children,
-  if_rewritten: settle_node,
-  otherwise: settle_node,
-}
-
-const after_rules = Branch {
-  first: try_rules,
-  if_rewritten: start_node,
-  otherwise: programs.finish,
-}
-
-spec fn is_normalizer(labels: [Int], machine: TermMachine) -> Bool {
-  machine.shape == term_shape
-    and machine.ops.size == 5
-    and machine.ops[programs.finish] is :finish
-    and (machine.ops[try_rules] is :rules(tried) and tried == labels)
-    and machine.ops[visit_children] == :children(start_node)
-    and machine.ops[settle_node] == :branch(after_rules)
-    and machine.ops[start_node] == :branch(after_children)
-}
-
-// What's known to be normal at each point in that program.
-spec fn is_normalizing(table: RuleTable, labels: [Int], machine: TermMachine) -> Bool {
-  if not is_normalizer(labels, machine) { return false }
-
-  next = machine.next
-  has_normal_children = every child in machine.focus.children { is_normal(table, labels, child) }
-  is_settled = is_normal(table, labels, machine.focus)
-  if machine.frames.last() is some(:branch(branch, steps_before)) {
-    is_path(table, labels, machine.frames[..machine.frames.size - 1])
-      and if branch == after_children {
-        next == visit_children or (next == programs.finish and has_normal_children)
-      } else {
-        branch == after_rules
-          and steps_before <= machine.steps
-          and ((next == try_rules and has_normal_children)
-            or (next == programs.finish and (is_settled or steps_before < machine.steps)))
-      }
+  context = Context { table, budget }
+  if strategy is :repeat(body) {
+    repeat_ends_normal(context, body, State { tree: origin })
   } else {
-    is_path(table, labels, machine.frames)
-      and (next == start_node
-        or (next == settle_node and has_normal_children)
-        or (next == programs.finish and is_settled))
+    innermost_ends_normal(context, strategy, State { tree: origin })
   }
 }
 
-// Whether these frames lead down to a node, and everything to the left of that path is normal.
-spec fn is_path(table: RuleTable, labels: [Int], frames: [TermFrame]) -> Bool {
-  if frames.size == 0 { return true }
-  frames.size >= 2
-    and (frames[frames.size - 2] is :branch(branch, _) and branch == after_children)
-    and (frames[frames.size - 1] is :parent(parent)
-      and parent.op == start_node
-      and every child in parent.visited { is_normal(table, labels, child) })
-    and is_path(table, labels, frames[..frames.size - 2])
+// The last round rewrote nothing, so it offered every subtree to every label.
+proof fn repeat_ends_normal(context: Context, body: IntStrategy, state: State) {
+  require is_traversal(body)
+  decreases steps_left(context, state)
+
+  spec ending = interpret(context, :repeat(body), state)
+  claim ending.is_exhausted or is_normal(context.table, labels_of(body), ending.tree)
+
+  after = interpret(context, body, state)
+  if after.steps > state.steps {
+    repeat_ends_normal(context, body, after)
+  } else {
+    idle_declines(context, body, state)
+  }
 }
 
-// Nothing has to be known about the replacement, since it will be normalised from the start.
-spec fn is_about_to_rewrite(table: RuleTable, labels: [Int], machine: TermMachine) -> Bool {
-  is_normalizer(labels, machine)
-    and machine.next == programs.finish
-    and machine.frames.last() is some(:branch(branch, steps_before))
-    and branch == after_rules
-    and steps_before <= machine.steps
-    and is_path(table, labels, machine.frames[..machine.frames.size - 1])
+proof fn innermost_ends_normal(context: Context, strategy: IntStrategy, state: State) {
+  require strategy is :innermost(_)
+  decreases (steps_left(context, state), node_count(state.tree), state.tree.children.size + 1)
+
+  spec ending = interpret(context, strategy, state)
+  claim ending.is_exhausted or is_normal(context.table, labels_of(strategy), ending.tree)
+
+  if strategy is :innermost(body) {
+    below = each_child(context, strategy, 0, state)
+    after = interpret(context, body, below)
+    children_end_normal(context, strategy, 0, state)
+    if after.steps > below.steps {
+      innermost_ends_normal(context, strategy, after)
+    } else {
+      idle_declines(context, body, below)
+    }
+  }
 }
 
-spec fn is_normalizing_pause(table: RuleTable, labels: [Int], paused: TermPaused) -> Bool {
-  is_about_to_rewrite(table, labels, paused.machine)
+proof fn children_end_normal(context: Context, strategy: IntStrategy, from: Int, state: State) {
+  require strategy is :innermost(_), 0 <= from <= state.tree.children.size
+  require state.is_exhausted or every i in 0..from {
+    is_normal(context.table, labels_of(strategy), state.tree.children[i])
+  }
+
+  decreases (steps_left(context, state), node_count(state.tree), state.tree.children.size - from)
+
+  spec ending = each_child(context, strategy, from, state)
+  claim ending.is_exhausted
+    or every child in ending.tree.children { is_normal(context.table, labels_of(strategy), child) }
+
+  if state.tree.children.get(from) is some(child) {
+    after = interpret(context, strategy, State { ..state, tree: child })
+    tree = with_child(state.tree, from, after.tree)
+    innermost_ends_normal(context, strategy, State { ..state, tree: child })
+    children_end_normal(context, strategy, from + 1, State { ..after, tree })
+  }
+}
+
+// Whether a strategy that led from one state to the other found nothing to rewrite.
+spec fn is_idle(before: State, after: State) -> Bool {
+  after.steps == before.steps and not after.is_exhausted
+}
+
+// A strategy that finds nothing to rewrite has tried all of its labels on the root, and a traversal
+// has tried them on every subtree.
+proof fn idle_declines(context: Context, strategy: IntStrategy, state: State) {
+  decreases (size_of(strategy), node_count(state.tree), state.tree.children.size + 1)
+  claim if is_idle(state, interpret(context, strategy, state)) {
+    all_decline(context.table, labels_of(strategy), state.tree)
+      and if is_traversal(strategy) { is_normal(context.table, labels_of(strategy), state.tree) }
+  }
+
+  if strategy is :sequence(parts) | :choice(parts) { idle_parts_decline(context, parts, 0, state) }
+  if strategy is :repeat(body) | :top_down(body) | :bottom_up(body) | :innermost(body) {
+    idle_declines(context, body, state)
+  }
+
+  if is_traversal(strategy) { idle_children_are_normal(context, strategy, 0, state) }
+}
+
+proof fn idle_parts_decline(context: Context, parts: [IntStrategy], from: Int, state: State) {
+  require from >= 0
+  decreases (parts.sum(part => size_of(part)) + 1, 0, max(parts.size - from, 0))
+  claim if is_idle(state, each_part(context, parts, from, state))
+      or is_idle(state, first_part(context, parts, from, state)) {
+    every i in from..parts.size { all_decline(context.table, labels_of(parts[i]), state.tree) }
+  }
+
+  if parts.get(from) is some(part) {
+    idle_declines(context, part, state)
+    idle_parts_decline(context, parts, from + 1, state)
+  }
+}
+
+proof fn idle_children_are_normal(
+  context: Context,
+  strategy: IntStrategy,
+  from: Int,
+  state: State,
+) {
+  require is_traversal(strategy), from >= 0
+
+  spec children = state.tree.children
+
+  decreases (size_of(strategy), node_count(state.tree), max(children.size - from, 0))
+
+  claim if is_idle(state, each_child(context, strategy, from, state)) {
+    every i in from..children.size { is_normal(context.table, labels_of(strategy), children[i]) }
+  }
+
+  if children.get(from) is some(child) {
+    idle_declines(context, strategy, State { ..state, tree: child })
+    idle_children_are_normal(context, strategy, from + 1, state)
+  }
 }

@@ -14,7 +14,6 @@ import ./rewrites { TermOutcome, TermPaused }
 import ./strategies { IntStrategy }
 import ./terms { Term, term_shape }
 import ./whole_trees { RuleTable, TermMachine, machine_tree }
-import ./normal_forms
 
 // How the plain interpreter ends, given this budget all at once.
 pub spec fn meaning(table: RuleTable, origin: Term, strategy: IntStrategy, budget: Int) -> State {
@@ -99,7 +98,7 @@ pub fn exact_run(
 }
 
 pub fn exact_normalize(table: RuleTable, term: Term, labels: [Int], budget: Budget) -> TermOutcome {
-  claim same as normal_forms.normalize
+  claim same as rewrites.normalize
   claim ending_of(result) == meaning(table, term, :innermost(:rules(labels)), budget)
   claim is_outcome_of(table, term, :innermost(:rules(labels)), result)
 

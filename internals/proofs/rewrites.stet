@@ -90,6 +90,26 @@ pub fn annotated_run(
   annotated_spend(table, Machine.new(term_shape, term, programs.compile(strategy)), budget, term)
 }
 
+pub fn normalize(table: RuleTable, term: Term, labels: [Int], budget: Budget) -> TermOutcome {
+  rewrite.normalize(term_shape, term, labels, budget, (label, subtree) => {
+    apply(table, label, subtree)
+  })
+}
+
+// Normalising is a run like any other, so what's proved of those holds of it too.
+pub fn legitimate_normalize(
+  table: RuleTable,
+  term: Term,
+  labels: [Int],
+  budget: Budget,
+) -> TermOutcome {
+  claim same as normalize
+  claim is_legitimate(table, term, result) and keeps_to(result, budget)
+
+  proof reached_at_once(table, term)
+  annotated_spend(table, Machine.new(term_shape, term, programs.normalizer(labels)), budget, term)
+}
+
 pub fn resume(table: RuleTable, take paused: TermPaused, budget: Budget) -> TermOutcome {
   paused.resume(budget, (label, subtree) => apply(table, label, subtree))
 }

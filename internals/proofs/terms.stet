@@ -23,3 +23,6 @@ pub spec fn node_count(term: Term) -> Int {
 
   1 + term.children.sum(child => node_count(child))
 }
+
+// A proof's numbers have no limit, and this says that one is an Int that code could hold.
+pub spec fn fits(number: Int) -> Bool { Int.min_value() <= number <= Int.max_value() }
