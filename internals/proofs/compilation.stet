@@ -1,7 +1,7 @@
 // Proves that `compile` lays out the right ops for every strategy.
 import ../programs { Branch, Op, OpId, Program, finish }
 import ../recursion { Call }
-import ./strategies { IntStrategy, parts_of }
+import ./strategies { IntStrategy, labels_of, parts_of }
 
 pub type IntOp = Op<Int>
 pub type IntProgram = Program<Int>
@@ -78,6 +78,15 @@ pub spec fn is_ordered(ops: [IntOp]) -> Bool {
   }
 }
 
+// Whether the ops only ever try labels that this strategy names.
+pub spec fn uses_labels_of(ops: [IntOp], strategy: IntStrategy) -> Bool {
+  every op in ops {
+    if op is :rules(tried) {
+      every label in tried { labels_of(strategy).has(label) }
+    }
+  }
+}
+
 pub spec fn is_compiled(program: IntProgram, strategy: IntStrategy) -> Bool {
   is_ordered(program.ops) and implements(program.ops, program.start, strategy)
 }
@@ -89,6 +98,7 @@ type CompileCall = Call<read IntStrategy, read IntStrategy, OpId>
 pub fn annotated_compile(strategy: IntStrategy) -> IntProgram {
   claim same as compile
   claim is_compiled(result, strategy)
+  claim uses_labels_of(result.ops, strategy)
 
   var program = IntProgram {}
   var callers = List<CompileCall>()
@@ -96,6 +106,8 @@ pub fn annotated_compile(strategy: IntStrategy) -> IntProgram {
   loop {
     invariant is_ordered(program.ops)
     invariant head_at(callers, call, 0) == strategy
+    invariant uses_labels_of(program.ops, strategy) and is_within(call.head, strategy)
+    invariant every caller in callers { is_within(caller.head, strategy) }
     invariant is_compiling(call, []) and has_parts(program.ops, call)
     invariant every i in 0..callers.size {
       is_compiling(callers[i], [head_at(callers, call, i + 1)])
@@ -136,6 +148,10 @@ spec fn is_compiling(call: CompileCall, running: [IntStrategy]) -> Bool {
     and every i in 0..call.waiting.size { call.waiting[i] == parts[parts.size - 1 - i] }
 }
 
+spec fn is_within(part: IntStrategy, strategy: IntStrategy) -> Bool {
+  every label in labels_of(part) { labels_of(strategy).has(label) }
+}
+
 spec fn has_parts(ops: [IntOp], call: CompileCall) -> Bool {
   implement_each(ops, call.answers, parts_of(call.head))
 }
@@ -149,6 +165,7 @@ fn add_strategy(edit program: IntProgram, whole: IntStrategy, ids: [OpId]) -> Op
   proved require ids.size == parts_of(whole).size, implement_each(program.ops, ids, parts_of(whole))
   claim is_ordered(program.ops) and (old program.ops).is_prefix_of(program.ops)
   claim implements(program.ops, result, whole)
+  claim uses_labels_of(program.ops[(old program.ops).size..], whole)
 
   spec before = program.ops
   id = match whole {
@@ -174,11 +191,13 @@ fn add_sequence(edit program: IntProgram, ids: [OpId], parts: [IntStrategy]) -> 
   proved require ids.size == parts.size, implement_each(program.ops, ids, parts)
   claim is_ordered(program.ops) and (old program.ops).is_prefix_of(program.ops)
   claim result < program.ops.size and implements_sequence(program.ops, result, parts, 0)
+  claim adds_no_rules(old program.ops, program.ops)
 
   spec start = program.ops
   var rest = finish
   for at, first in reverse ids {
     invariant is_ordered(program.ops) and start.is_prefix_of(program.ops)
+    invariant adds_no_rules(start, program.ops)
     invariant rest < program.ops.size and implements_sequence(program.ops, rest, parts, at)
 
     spec before = program.ops
@@ -196,11 +215,13 @@ fn add_choice(edit program: IntProgram, ids: [OpId], parts: [IntStrategy]) -> Op
   proved require ids.size == parts.size, implement_each(program.ops, ids, parts)
   claim is_ordered(program.ops) and (old program.ops).is_prefix_of(program.ops)
   claim result < program.ops.size and implements_choice(program.ops, result, parts, 0)
+  claim adds_no_rules(old program.ops, program.ops)
 
   spec start = program.ops
   var rest = finish
   for at, first in reverse ids {
     invariant is_ordered(program.ops) and start.is_prefix_of(program.ops)
+    invariant adds_no_rules(start, program.ops)
     invariant rest < program.ops.size and implements_choice(program.ops, rest, parts, at)
 
     spec before = program.ops
@@ -211,6 +232,10 @@ fn add_choice(edit program: IntProgram, ids: [OpId], parts: [IntStrategy]) -> Op
   }
 
   rest
+}
+
+spec fn adds_no_rules(ops: [IntOp], more: [IntOp]) -> Bool {
+  every id in ops.size..more.size { more[id] is not :rules(_) }
 }
 
 // Adding more ops doesn't change what the earlier ones implement.

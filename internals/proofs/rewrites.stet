@@ -1,24 +1,43 @@
 // Proves that every run, by any strategy, keeps to its budget and makes only legitimate rewrites.
-import rewrite { Budget, Outcome, Strategy }
+// A rewrite is legitimate if it's what `apply` gives for a label that the strategy names.
+import rewrite { Budget, Outcome }
 import ../machines { Machine }
 import ../programs
 import ../runs { Paused }
+import ./compilation { annotated_compile, uses_labels_of }
+import ./strategies { IntStrategy, labels_of }
 import ./terms { Term, term_shape }
 import ./whole_trees {
-  RuleTable, TermFrame, TermMachine, apply, around, is_well_formed, machine_tree, some_rule_gives,
-  whole_tree,
+  RuleTable, TermFrame, TermMachine, apply, around, is_well_formed, machine_tree, whole_tree,
 }
 
 pub type TermOutcome = Outcome<Term, Int, Int>
 pub type TermPaused = Paused<Term, Int, Int>
 
+// Whether one of the labels that this strategy names would replace `term` with `replacement`.
+pub spec fn some_rule_gives(
+  table: RuleTable,
+  strategy: IntStrategy,
+  term: Term,
+  replacement: Term,
+) -> Bool {
+  any label: Int {
+    labels_of(strategy).has(label) and apply(table, label, term) == some(replacement)
+  }
+}
+
 // Whether `after` is `before` with one subtree replaced by what a rule gives for that subtree.
-pub spec fn is_one_rewrite(table: RuleTable, before: Term, after: Term) -> Bool {
-  some_rule_gives(table, before, after)
+pub spec fn is_one_rewrite(
+  table: RuleTable,
+  strategy: IntStrategy,
+  before: Term,
+  after: Term,
+) -> Bool {
+  some_rule_gives(table, strategy, before, after)
     or (before.symbol == after.symbol
       and before.children.size == after.children.size
       and any at in 0..before.children.size {
-        is_one_rewrite(table, before.children[at], after.children[at])
+        is_one_rewrite(table, strategy, before.children[at], after.children[at])
           and every i in 0..before.children.size {
             i == at or before.children[i] == after.children[i]
           }
@@ -28,13 +47,20 @@ pub spec fn is_one_rewrite(table: RuleTable, before: Term, after: Term) -> Bool 
 pub spec data History { trees: List<Term> }
 
 // Whether exactly this many rewrites can turn `origin` into `term`.
-pub spec fn is_reached(table: RuleTable, origin: Term, term: Term, steps: Int) -> Bool {
+pub spec fn is_reached(
+  table: RuleTable,
+  strategy: IntStrategy,
+  origin: Term,
+  term: Term,
+  steps: Int,
+) -> Bool {
   opaque
-  any history: History { is_history(table, history, origin, term, steps) }
+  any history: History { is_history(table, strategy, history, origin, term, steps) }
 }
 
 spec fn is_history(
   table: RuleTable,
+  strategy: IntStrategy,
   history: History,
   origin: Term,
   term: Term,
@@ -45,23 +71,40 @@ spec fn is_history(
     and trees.size == steps + 1
     and trees[0] == origin
     and trees[steps] == term
-    and every i in 0..steps { is_one_rewrite(table, trees[i], trees[i + 1]) }
+    and every i in 0..steps { is_one_rewrite(table, strategy, trees[i], trees[i + 1]) }
 }
 
-pub spec fn is_legitimate(table: RuleTable, origin: Term, outcome: TermOutcome) -> Bool {
+pub spec fn is_legitimate(
+  table: RuleTable,
+  strategy: IntStrategy,
+  origin: Term,
+  outcome: TermOutcome,
+) -> Bool {
   match outcome {
-    :finished(tree, steps) => is_reached(table, origin, tree, steps)
-    :exhausted(paused) => is_legitimate_pause(table, origin, paused)
+    :finished(tree, steps) => is_reached(table, strategy, origin, tree, steps)
+    :exhausted(paused) => is_legitimate_pause(table, strategy, origin, paused)
   }
 }
 
-pub spec fn is_legitimate_pause(table: RuleTable, origin: Term, paused: TermPaused) -> Bool {
-  is_on_the_way(table, origin, paused.machine)
-    and some_rule_gives(table, paused.machine.focus, paused.replacement)
+pub spec fn is_legitimate_pause(
+  table: RuleTable,
+  strategy: IntStrategy,
+  origin: Term,
+  paused: TermPaused,
+) -> Bool {
+  is_on_the_way(table, strategy, origin, paused.machine)
+    and some_rule_gives(table, strategy, paused.machine.focus, paused.replacement)
 }
 
-pub spec fn is_on_the_way(table: RuleTable, origin: Term, machine: TermMachine) -> Bool {
-  is_well_formed(machine) and is_reached(table, origin, machine_tree(machine), machine.steps)
+pub spec fn is_on_the_way(
+  table: RuleTable,
+  strategy: IntStrategy,
+  origin: Term,
+  machine: TermMachine,
+) -> Bool {
+  is_well_formed(machine)
+    and uses_labels_of(machine.ops, strategy)
+    and is_reached(table, strategy, origin, machine_tree(machine), machine.steps)
 }
 
 // Whether a run took no more than `limit` steps in all, and took them all if it's exhausted.
@@ -72,22 +115,28 @@ pub spec fn keeps_to(outcome: TermOutcome, limit: Int) -> Bool {
   }
 }
 
-pub fn run(table: RuleTable, term: Term, strategy: Strategy<Int>, budget: Budget) -> TermOutcome {
+pub fn run(table: RuleTable, term: Term, strategy: IntStrategy, budget: Budget) -> TermOutcome {
   rewrite.run(term_shape, term, strategy, budget, (label, subtree) => apply(table, label, subtree))
 }
 
 pub fn annotated_run(
   table: RuleTable,
   term: Term,
-  strategy: Strategy<Int>,
+  strategy: IntStrategy,
   budget: Budget,
 ) -> TermOutcome {
   claim same as run
-  claim is_legitimate(table, term, result)
+  claim is_legitimate(table, strategy, term, result)
   claim keeps_to(result, budget)
 
-  proof reached_at_once(table, term)
-  annotated_spend(table, Machine.new(term_shape, term, programs.compile(strategy)), budget, term)
+  proof reached_at_once(table, strategy, term)
+  annotated_spend(
+    table,
+    Machine.new(term_shape, term, annotated_compile(strategy)),
+    budget,
+    term,
+    strategy,
+  )
 }
 
 pub fn normalize(table: RuleTable, term: Term, labels: [Int], budget: Budget) -> TermOutcome {
@@ -104,10 +153,17 @@ pub fn legitimate_normalize(
   budget: Budget,
 ) -> TermOutcome {
   claim same as normalize
-  claim is_legitimate(table, term, result) and keeps_to(result, budget)
+  claim is_legitimate(table, :innermost(:rules(labels)), term, result) and keeps_to(result, budget)
 
-  proof reached_at_once(table, term)
-  annotated_spend(table, Machine.new(term_shape, term, programs.normalizer(labels)), budget, term)
+  strategy = IntStrategy.innermost(:rules(labels))
+  proof reached_at_once(table, strategy, term)
+  annotated_spend(
+    table,
+    Machine.new(term_shape, term, programs.normalizer(labels)),
+    budget,
+    term,
+    strategy,
+  )
 }
 
 pub fn resume(table: RuleTable, take paused: TermPaused, budget: Budget) -> TermOutcome {
@@ -119,17 +175,18 @@ pub fn annotated_resume(
   take paused: TermPaused,
   budget: Budget,
   origin: Term,
+  strategy: IntStrategy,
 ) -> TermOutcome {
-  proved require is_legitimate_pause(table, origin, paused)
+  proved require is_legitimate_pause(table, strategy, origin, paused)
   claim same as resume
-  claim is_legitimate(table, origin, result)
+  claim is_legitimate(table, strategy, origin, result)
   claim keeps_to(result, paused.machine.steps + budget)
 
   if budget == 0 { return :exhausted(paused) }
 
   var machine = take paused.machine
-  make_rewrite(table, origin, edit machine, take paused.replacement)
-  annotated_spend(table, machine, budget - 1, origin)
+  make_rewrite(table, strategy, origin, edit machine, take paused.replacement)
+  annotated_spend(table, machine, budget - 1, origin, strategy)
 }
 
 pub fn paused_tree(take paused: TermPaused) -> Term { paused.tree() }
@@ -156,16 +213,17 @@ pub fn annotated_spend(
   take start: TermMachine,
   budget: Budget,
   origin: Term,
+  strategy: IntStrategy,
 ) -> TermOutcome {
-  proved require is_on_the_way(table, origin, start)
+  proved require is_on_the_way(table, strategy, origin, start)
   claim same as spend
-  claim is_legitimate(table, origin, result)
+  claim is_legitimate(table, strategy, origin, result)
   claim keeps_to(result, start.steps + budget)
 
   spec limit = start.steps + budget
   var machine = start, left = budget
   loop {
-    invariant is_on_the_way(table, origin, machine)
+    invariant is_on_the_way(table, strategy, origin, machine)
     invariant left >= 0 and machine.steps + left == limit
 
     match take whole_trees.advance(table, machine) {
@@ -173,7 +231,7 @@ pub fn annotated_spend(
       :found(ready, replacement) => {
         machine = ready
         if left == 0 { return :exhausted(Paused { machine, replacement }) }
-        make_rewrite(table, origin, edit machine, replacement)
+        make_rewrite(table, strategy, origin, edit machine, replacement)
         left -= 1
       }
       :finished(tree, steps) => return :finished(tree, steps)
@@ -183,18 +241,20 @@ pub fn annotated_spend(
 
 pub fn make_rewrite(
   table: RuleTable,
+  strategy: IntStrategy,
   origin: Term,
   edit machine: TermMachine,
   take replacement: Term,
 ) {
-  proved require is_on_the_way(table, origin, machine),
-    some_rule_gives(table, machine.focus, replacement)
-  claim is_on_the_way(table, origin, machine)
+  proved require is_on_the_way(table, strategy, origin, machine),
+    some_rule_gives(table, strategy, machine.focus, replacement)
+  claim is_on_the_way(table, strategy, origin, machine)
   claim machine.steps == old machine.steps + 1
 
-  proof rewrite_below_frames(table, machine.frames, machine.focus, replacement)
+  proof rewrite_below_frames(table, strategy, machine.frames, machine.focus, replacement)
   proof reached_one_more(
     table,
+    strategy,
     origin,
     machine_tree(machine),
     whole_tree(machine.frames, replacement),
@@ -203,35 +263,56 @@ pub fn make_rewrite(
   machine.rewrite(replacement)
 }
 
-proof fn rewrite_below_frames(table: RuleTable, frames: [TermFrame], before: Term, after: Term) {
-  require is_one_rewrite(table, before, after)
-  claim is_one_rewrite(table, whole_tree(frames, before), whole_tree(frames, after))
+proof fn rewrite_below_frames(
+  table: RuleTable,
+  strategy: IntStrategy,
+  frames: [TermFrame],
+  before: Term,
+  after: Term,
+) {
+  require is_one_rewrite(table, strategy, before, after)
+  claim is_one_rewrite(table, strategy, whole_tree(frames, before), whole_tree(frames, after))
 
   if frames.last() is some(frame) {
     outer = frames[..frames.size - 1]
     if frame is :parent(parent) {
-      rewrite_below_frames(table, outer, around(parent, before), around(parent, after))
+      rewrite_below_frames(table, strategy, outer, around(parent, before), around(parent, after))
     } else {
-      rewrite_below_frames(table, outer, before, after)
+      rewrite_below_frames(table, strategy, outer, before, after)
     }
   }
 }
 
-pub proof fn reached_at_once(table: RuleTable, term: Term) {
-  claim is_reached(table, term, term, 0)
+pub proof fn reached_at_once(table: RuleTable, strategy: IntStrategy, term: Term) {
+  claim is_reached(table, strategy, term, term, 0)
 
-  prove is_history(table, History { trees: [term] }, term, term, 0)
+  prove is_history(table, strategy, History { trees: [term] }, term, term, 0)
 }
 
-proof fn reached_one_more(table: RuleTable, origin: Term, before: Term, after: Term, steps: Int) {
-  require is_reached(table, origin, before, steps), is_one_rewrite(table, before, after)
-  claim is_reached(table, origin, after, steps + 1)
+proof fn reached_one_more(
+  table: RuleTable,
+  strategy: IntStrategy,
+  origin: Term,
+  before: Term,
+  after: Term,
+  steps: Int,
+) {
+  require is_reached(table, strategy, origin, before, steps),
+    is_one_rewrite(table, strategy, before, after)
+  claim is_reached(table, strategy, origin, after, steps + 1)
 
   prove every history: History {
-    if is_history(table, history, origin, before, steps) {
-      is_reached(table, origin, after, steps + 1)
+    if is_history(table, strategy, history, origin, before, steps) {
+      is_reached(table, strategy, origin, after, steps + 1)
     }
   } by {
-    prove is_history(table, History { trees: history.trees + [after] }, origin, after, steps + 1)
+    prove is_history(
+      table,
+      strategy,
+      History { trees: history.trees + [after] },
+      origin,
+      after,
+      steps + 1,
+    )
   }
 }

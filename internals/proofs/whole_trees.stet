@@ -10,10 +10,6 @@ pub type RuleTable = Map<(Int, Term), Term>
 
 pub fn apply(table: RuleTable, label: Int, term: Term) -> Term? { table.get((label, term)) }
 
-pub spec fn some_rule_gives(table: RuleTable, term: Term, replacement: Term) -> Bool {
-  any label: Int { apply(table, label, term) == some(replacement) }
-}
-
 pub spec fn machine_tree(machine: TermMachine) -> Term { whole_tree(machine.frames, machine.focus) }
 
 pub spec fn whole_tree(frames: [TermFrame], focus: Term) -> Term {
@@ -40,7 +36,10 @@ pub spec fn is_well_formed(machine: TermMachine) -> Bool {
 }
 
 spec fn is_same_tree(next: TermMachine, before: TermMachine) -> Bool {
-  is_well_formed(next) and machine_tree(next) == machine_tree(before) and next.steps == before.steps
+  is_well_formed(next)
+    and machine_tree(next) == machine_tree(before)
+    and next.steps == before.steps
+    and next.ops == before.ops
 }
 
 pub fn advance(table: RuleTable, take machine: TermMachine) -> Progress<Term, Int, Int> {
@@ -48,7 +47,9 @@ pub fn advance(table: RuleTable, take machine: TermMachine) -> Progress<Term, In
   claim match result {
     :moved(next) => is_same_tree(next, machine)
     :found(next, replacement) => {
-      is_same_tree(next, machine) and some_rule_gives(table, next.focus, replacement)
+      is_same_tree(next, machine)
+        and machine.ops[machine.next] is :rules(labels)
+        and any label in labels { apply(table, label, next.focus) == some(replacement) }
     }
     :finished(tree, steps) => tree == machine_tree(machine) and steps == machine.steps
   }
