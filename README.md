@@ -102,12 +102,13 @@ The proofs, in internals/proofs/, are about one tree type, which has an Int and 
 - A tree from `unfold` is the one that ordinary recursion grows, and has at most `max_nodes` nodes. It fails with `TooManyNodes` only if that tree is larger, or grows forever.
 - `run` and `normalize` end just as a plain recursive interpreter of the table above does, with the same tree and steps, and finished or exhausted alike.
 - A run that's resumed any number of times, with the same `apply`, ends as one run with the sum of its budgets does.
+- `run`, `normalize` and `resume` always stop, and don't panic unless a count of steps or of a strategy's parts passes 2^63.
 - The tree from `run`, `normalize` or `resume`, finished or exhausted, can be reached from the original by exactly the reported number of rewrites. Each replaces one subtree with what `apply` gives for it, under a label that the strategy names.
 - A run never takes more steps than its budget. It's exhausted only if it has taken them all and one of those labels still applies somewhere.
 - When `normalize` finishes, at once or after any number of resumes, every one of its labels declines every subtree. So does every label in `s`, however `s` is composed, when a run of `:innermost(s)`, `:repeat(:bottom_up(s))` or `:repeat(:top_down(s))` finishes.
 
 ## What's only tested
-- That depth doesn't overflow the stack, on trees and strategies that are a million deep, and that every run ends without a panic.
+- That depth doesn't overflow the stack, on trees and strategies that are a million deep.
 - Which calls of `apply` a run makes, and in what order, even across resumes. They're compared with a second plain interpreter.
 - The order of a fold's or an unfold's calls, closures that fail, and other tree types.
 

@@ -32,20 +32,15 @@ pub const finish: OpId = 0
 
 pub data Program<Label: Owned + Copy> { ops: List<Op<Label>> = [:finish], start: OpId = finish }
 
-pub fn compile<Label: Owned + Copy>(strategy: Strategy<Label>) -> Program<Label> {
+// This is inline, and calls `recurse` itself, so that proofs/stopping.stet can follow its loop.
+pub inline fn compile<Label: Owned + Copy>(strategy: Strategy<Label>) -> Program<Label> {
   var program = Program<Label> {}
-  start = recursion.fold_borrowed<Strategy<Label>, OpId>(strategy, parts_of, (whole, parts) => {
-    match whole {
-      :rule(label) => program.add(:rules([label]))
-      :rules(labels) => program.add(:rules(labels))
-      :sequence(_) => program.add_sequence(parts)
-      :choice(_) => program.add_choice(parts)
-      :repeat(_) => program.add_repeat(parts[0])
-      :top_down(_) => program.add_top_down(parts[0])
-      :bottom_up(_) => program.add_bottom_up(parts[0])
-      :innermost(_) => program.add_innermost(parts[0])
-    }
-  })
+  start = recursion.recurse<read Strategy<Label>, read Strategy<Label>, OpId>(
+    strategy,
+    whole => split(whole),
+    (whole, parts) => program.add_strategy(whole, parts),
+    _ => {},
+  )
 
   program.start = start
   program
@@ -59,7 +54,9 @@ pub fn normalizer<Label: Owned + Copy>(labels: [Label]) -> Program<Label> {
   program
 }
 
-internal fn parts_of<Label: Owned + Copy>(strategy: Strategy<Label>) -> List<read Strategy<Label>> {
+internal fn split<Label: Owned + Copy>(
+  strategy: Strategy<Label>,
+) -> (read Strategy<Label>, List<read Strategy<Label>>) {
   var parts = List<read Strategy<Label>>()
   match strategy {
     :rule(_) | :rules(_) => {}
@@ -67,7 +64,21 @@ internal fn parts_of<Label: Owned + Copy>(strategy: Strategy<Label>) -> List<rea
     :repeat(body) | :top_down(body) | :bottom_up(body) | :innermost(body) => parts.push(body)
   }
 
-  parts
+  (strategy, parts)
+}
+
+// Adds a strategy's own ops, given where each of its parts starts.
+fn Program.add_strategy(edit self, whole: Strategy<Label>, parts: [OpId]) -> OpId {
+  match whole {
+    :rule(label) => @add(:rules([label]))
+    :rules(labels) => @add(:rules(labels))
+    :sequence(_) => @add_sequence(parts)
+    :choice(_) => @add_choice(parts)
+    :repeat(_) => @add_repeat(parts[0])
+    :top_down(_) => @add_top_down(parts[0])
+    :bottom_up(_) => @add_bottom_up(parts[0])
+    :innermost(_) => @add_innermost(parts[0])
+  }
 }
 
 internal fn Program.add(edit self, take op: Op<Label>) -> OpId {

@@ -1,7 +1,7 @@
 // Proves that `compile` lays out the right ops for every strategy.
 import ../programs { Branch, Op, OpId, Program, finish }
 import ../recursion { Call }
-import ./strategies { IntStrategy, labels_of, parts_of }
+import ./strategies { IntStrategy, labels_of, parts_of, size_of }
 
 pub type IntOp = Op<Int>
 pub type IntProgram = Program<Int>
@@ -97,13 +97,17 @@ type CompileCall = Call<read IntStrategy, read IntStrategy, OpId>
 
 pub fn annotated_compile(strategy: IntStrategy) -> IntProgram {
   claim same as compile
+  claim terminates
+  claim never panics except [annotated_compile]  // `count` overflows after 2^63 parts.
   claim is_compiled(result, strategy)
   claim uses_labels_of(result.ops, strategy)
 
   var program = IntProgram {}
   var callers = List<CompileCall>()
-  var call = CompileCall.new((strategy, programs.parts_of(strategy)))
+  var call = CompileCall.new(programs.split(strategy))
+  var count = 1 + call.waiting.size
   loop {
+    invariant count >= 1  // Nothing else reads it. It's here because `recurse` keeps it.
     invariant is_ordered(program.ops)
     invariant head_at(callers, call, 0) == strategy
     invariant uses_labels_of(program.ops, strategy) and is_within(call.head, strategy)
@@ -114,10 +118,13 @@ pub fn annotated_compile(strategy: IntStrategy) -> IntProgram {
     }
 
     invariant every caller in callers { has_parts(program.ops, caller) }
+    decreases passes_left(call) + callers.sum(caller => passes_left(caller))
 
     if call.waiting.pop() is some(part) {
       callers.push(call)
-      call = Call.new((part, programs.parts_of(part)))
+      call = Call.new(programs.split(part))
+      count += call.waiting.size
+      proof size_of_parts(part, call)
     } else {
       spec before = program.ops
       id = add_strategy(edit program, call.head, call.answers)
@@ -146,6 +153,32 @@ spec fn is_compiling(call: CompileCall, running: [IntStrategy]) -> Bool {
   parts.size == done + running.size + call.waiting.size
     and (every i in 0..running.size { running[i] == parts[done + i] })
     and every i in 0..call.waiting.size { call.waiting[i] == parts[parts.size - 1 - i] }
+}
+
+// Each part takes one pass of the loop to start, and one to finish.
+spec fn passes_left(call: CompileCall) -> Int {
+  claim result >= 1
+
+  1 + 2 * call.waiting.sum(part => size_of(part))
+}
+
+proof fn size_of_parts(part: IntStrategy, call: CompileCall) {
+  require call.head == part, call.answers.is_empty(), is_compiling(call, [])
+  claim passes_left(call) == 2 * size_of(part) - 1
+
+  prove call.waiting == parts_of(part).reversed()
+
+  reversed_sizes(parts_of(part))
+  prove size_of(part) == 1 + parts_of(part).sum(inner => size_of(inner))
+}
+
+proof fn reversed_sizes(parts: [IntStrategy]) {
+  claim parts.reversed().sum(part => size_of(part)) == parts.sum(part => size_of(part))
+
+  if parts.size > 0 {
+    reversed_sizes(parts[1..])
+    prove parts.reversed() == parts[1..].reversed() + [parts[0]]
+  }
 }
 
 spec fn is_within(part: IntStrategy, strategy: IntStrategy) -> Bool {

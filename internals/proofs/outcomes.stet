@@ -13,6 +13,7 @@ import ./op_meanings { ops_follow_strategy }
 import ./rewrites { TermOutcome, TermPaused }
 import ./strategies { IntStrategy }
 import ./terms { Term, term_shape }
+import ./work { a_move_is_work_done, work_left }
 import ./whole_trees { RuleTable, TermMachine, machine_tree }
 
 // How the plain interpreter ends, given this budget all at once.
@@ -78,6 +79,8 @@ spec fn is_on_course(
   }
 }
 
+// The panics that are allowed here and below are a count of steps or of a strategy's parts that
+// passes 2^63, and hashing a very deep tree to look it up in the proof's own table.
 pub fn exact_run(
   table: RuleTable,
   term: Term,
@@ -85,6 +88,8 @@ pub fn exact_run(
   budget: Budget,
 ) -> TermOutcome {
   claim same as rewrites.run
+  claim terminates
+  claim never panics except [Machine.rewrite, annotated_compile, "deep values"]
   claim ending_of(result) == meaning(table, term, strategy, budget)
   claim is_outcome_of(table, term, strategy, result)
 
@@ -99,6 +104,8 @@ pub fn exact_run(
 
 pub fn exact_normalize(table: RuleTable, term: Term, labels: [Int], budget: Budget) -> TermOutcome {
   claim same as rewrites.normalize
+  claim terminates
+  claim never panics except [Machine.rewrite, "deep values"]
   claim ending_of(result) == meaning(table, term, :innermost(:rules(labels)), budget)
   claim is_outcome_of(table, term, :innermost(:rules(labels)), result)
 
@@ -121,6 +128,8 @@ pub fn exact_resume(
 ) -> TermOutcome {
   proved require is_pause_of(table, origin, strategy, paused)
   claim same as rewrites.resume
+  claim terminates
+  claim never panics except [Machine.rewrite, "deep values"]
   claim ending_of(result) == meaning(table, origin, strategy, paused.machine.steps + budget)
   claim is_outcome_of(table, origin, strategy, result)
 
@@ -219,6 +228,7 @@ fn exact_spend(
   loop {
     invariant is_on_course(table, origin, strategy, machine)
     invariant left >= 0 and machine.steps + left == limit
+    decreases (left, work_left(machine))
 
     spec before = machine
     progress = moves.advance(table, machine)
@@ -229,7 +239,10 @@ fn exact_spend(
     }
 
     match take progress {
-      :moved(moved) => machine = moved
+      :moved(moved) => {
+        proof a_move_is_work_done(before, moved)
+        machine = moved
+      }
       :found(ready, replacement) => {
         machine = ready
         if left == 0 {

@@ -1,0 +1,36 @@
+// Carries `claim terminates` and `claim never panics` over to the real code.
+//
+// Elsewhere, `same as` says that an annotated function returns whenever the real one does, which
+// would be true of a real one that never did. Here it's claimed the other way round: whenever the
+// annotated function returns, so does the real one.
+import rewrite { Budget }
+import ./outcomes { exact_normalize, exact_resume, exact_run, is_pause_of }
+import ./rewrites { TermOutcome, TermPaused }
+import ./strategies { IntStrategy }
+import ./terms { Term, term_shape }
+import ./whole_trees { RuleTable, apply }
+
+pub fn run(table: RuleTable, term: Term, strategy: IntStrategy, budget: Budget) -> TermOutcome {
+  claim same as exact_run
+
+  rewrite.run(term_shape, term, strategy, budget, (label, subtree) => apply(table, label, subtree))
+}
+
+pub fn normalize(table: RuleTable, term: Term, labels: [Int], budget: Budget) -> TermOutcome {
+  claim same as exact_normalize
+
+  rewrites.normalize(table, term, labels, budget)
+}
+
+pub fn resume(
+  table: RuleTable,
+  take paused: TermPaused,
+  budget: Budget,
+  origin: Term,
+  strategy: IntStrategy,
+) -> TermOutcome {
+  proved require is_pause_of(table, origin, strategy, paused)
+  claim same as exact_resume
+
+  rewrites.resume(table, paused, budget)
+}
