@@ -99,7 +99,7 @@ Stet's own `==`, hashing and printing of a recursive value do use the call stack
 ## What's proved
 The proofs, in internals/proofs/, are about one tree type, which has an Int and any number of children at each node. They cover any tree, strategy and budget, with `combine`, `grow` and `apply` looking their answers up in any table. They're about calls that return.
 - `fold` and `fold_borrowed` give the answer of ordinary recursion.
-- A tree from `unfold` is the one that ordinary recursion grows, and has at most `max_nodes` nodes. It fails with `TooManyNodes` only if that tree is larger, or grows forever.
+- A tree from `unfold` is the one that ordinary recursion grows, and has at most `max_nodes` nodes. It fails with `TooManyNodes` only if that tree is larger, or grows forever. It always stops.
 - `run` and `normalize` end just as a plain recursive interpreter of the table above does, with the same tree and steps, and finished or exhausted alike.
 - A run that's resumed any number of times, with the same `apply`, ends as one run with the sum of its budgets does.
 - `run`, `normalize` and `resume` always stop, and don't panic unless a count of steps or of a strategy's parts passes 2^63.

@@ -3,12 +3,19 @@
 // Elsewhere, `same as` says that an annotated function returns whenever the real one does, which
 // would be true of a real one that never did. Here it's claimed the other way round: whenever the
 // annotated function returns, so does the real one.
-import rewrite { Budget }
+import rewrite { Budget, TooManyNodes }
 import ./outcomes { exact_normalize, exact_resume, exact_run, is_pause_of }
 import ./rewrites { TermOutcome, TermPaused }
 import ./strategies { IntStrategy }
 import ./terms { Term, term_shape }
+import ./unfolds { GrowTable, annotated_unfold }
 import ./whole_trees { RuleTable, apply }
+
+pub fn unfold(table: GrowTable, root: Int, max_nodes: Int) -> Term fails TooManyNodes {
+  claim same as annotated_unfold
+
+  unfolds.unfold(table, root, max_nodes)
+}
 
 pub fn run(table: RuleTable, term: Term, strategy: IntStrategy, budget: Budget) -> TermOutcome {
   claim same as exact_run

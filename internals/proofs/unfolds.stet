@@ -31,6 +31,8 @@ type GrowCall = Call<Int, Int, Term>
 
 pub fn annotated_unfold(table: GrowTable, root: Int, max_nodes: Int) -> Term fails TooManyNodes {
   claim same as unfold
+  claim terminates
+  claim never panics except [annotated_unfold]  // `count` overflows after 2^63 seeds.
   claim if succeeds { grows_into(table, root, result) }
   claim if succeeds { node_count(result) <= max_nodes }
   claim if fails { is_too_large(table, root, max_nodes) }
@@ -48,6 +50,9 @@ pub fn annotated_unfold(table: GrowTable, root: Int, max_nodes: Int) -> Term fai
     invariant seeds.size == callers.size + 1 and seeds[0] == root
     invariant is_growing(table, seeds[callers.size], call, [])
     invariant every i in 0..callers.size { is_growing(table, seeds[i], callers[i], [seeds[i + 1]]) }
+    decreases 2 * (max_nodes - count)
+      + passes_left(call)
+      + callers.sum(caller => passes_left(caller))
 
     if call.waiting.pop() is some(seed) {
       spec seeds = seeds + [seed]
@@ -69,6 +74,13 @@ pub fn annotated_unfold(table: GrowTable, root: Int, max_nodes: Int) -> Term fai
 // Counts a call's node, its finished subtrees and the seeds that it hasn't started.
 spec fn known_nodes(call: GrowCall) -> Int {
   1 + call.answers.sum(child => node_count(child)) + call.waiting.size
+}
+
+// Each seed takes one pass of the loop to start, and one to finish.
+spec fn passes_left(call: GrowCall) -> Int {
+  claim result >= 1
+
+  1 + 2 * call.waiting.size
 }
 
 // Whether a call is partway through growing this seed. `running` has the seed of the child that
