@@ -175,10 +175,7 @@ proof fn size_of_parts(part: IntStrategy, call: CompileCall) {
 proof fn reversed_sizes(parts: [IntStrategy]) {
   claim parts.reversed().sum(part => size_of(part)) == parts.sum(part => size_of(part))
 
-  if parts.size > 0 {
-    reversed_sizes(parts[1..])
-    prove parts.reversed() == parts[1..].reversed() + [parts[0]]
-  }
+  if parts.size > 0 { reversed_sizes(parts[1..]) }
 }
 
 spec fn is_within(part: IntStrategy, strategy: IntStrategy) -> Bool {
@@ -229,8 +226,7 @@ fn add_sequence(edit program: IntProgram, ids: [OpId], parts: [IntStrategy]) -> 
   spec start = program.ops
   var rest = finish
   for at, first in reverse ids {
-    invariant is_ordered(program.ops) and start.is_prefix_of(program.ops)
-    invariant adds_no_rules(start, program.ops)
+    // The chain is built from its end, so `rest` runs the parts from `at` on.
     invariant rest < program.ops.size and implements_sequence(program.ops, rest, parts, at)
 
     spec before = program.ops
@@ -253,8 +249,7 @@ fn add_choice(edit program: IntProgram, ids: [OpId], parts: [IntStrategy]) -> Op
   spec start = program.ops
   var rest = finish
   for at, first in reverse ids {
-    invariant is_ordered(program.ops) and start.is_prefix_of(program.ops)
-    invariant adds_no_rules(start, program.ops)
+    // The chain is built from its end, so `rest` runs the parts from `at` on.
     invariant rest < program.ops.size and implements_choice(program.ops, rest, parts, at)
 
     spec before = program.ops

@@ -67,10 +67,6 @@ pub proof fn progress_keeps_destination(
 
   op = machine.ops[machine.next]
   if progress is :moved(next) {
-    if op is :children(each_op) {
-      visit_destination(context, next, machine.frames, machine.focus, each_op, 0)
-    }
-
     if op is :finish and machine.frames.last() is some(:parent(parent)) {
       node = around(parent, machine.focus)
       visit_destination(
@@ -102,9 +98,7 @@ proof fn visit_destination(
 
   if at < node.children.size and machine.frames.last() is some(:parent(parent)) {
     after = run_op(context, machine.ops, op, State { tree: machine.focus, steps: machine.steps })
-    prove node.children[at] == machine.focus
     prove node.children.with_item_at(at, after.tree) == children_of(parent, after.tree)
-    prove with_child(node, at, after.tree) == around(parent, after.tree)
   }
 }
 

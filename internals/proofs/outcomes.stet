@@ -173,6 +173,8 @@ pub fn exact_run_in_slices(
     spec spent = first + later[..at].sum()
 
     invariant is_outcome_of(table, term, strategy, outcome)
+
+    // After each slice, the run is where one run with the budgets so far would be.
     invariant ending_of(outcome) == meaning(table, term, strategy, spent)
     invariant rewrites.keeps_to(outcome, spent)
 

@@ -223,6 +223,7 @@ pub fn annotated_spend(
   spec limit = start.steps + budget
   var machine = start, left = budget
   loop {
+    // The whole tree is always one that legitimate rewrites have reached.
     invariant is_on_the_way(table, strategy, origin, machine)
     invariant left >= 0 and machine.steps + left == limit
 

@@ -130,8 +130,6 @@ proof fn call_is_counted(table: GrowTable, seed: Int, call: GrowCall, running: [
 
     prove children[..done].sum(child => node_count(child))
       == call.answers.sum(child => node_count(child))
-    prove if running.size == 1 { node_count(children[done]) >= below }
-    prove children[done + running.size..].sum(child => node_count(child)) >= call.waiting.size
   }
 }
 

@@ -56,18 +56,4 @@ spec fn frames_work(ops: [IntOp], frames: [TermFrame], focus: Term, steps: Int) 
 pub proof fn a_move_is_work_done(machine: TermMachine, next: TermMachine) {
   require is_runnable(machine), is_move(machine, next)
   claim work_left(next) < work_left(machine)
-
-  op = machine.ops[machine.next]
-  if op is :children(each_op) { visit_work(next, machine.frames, machine.focus, each_op, 0) }
-  if op is :finish and machine.frames.last() is some(:parent(parent)) {
-    node = around(parent, machine.focus)
-    visit_work(next, outer_frames(machine), node, parent.op, parent.visited.size + 1)
-  }
-}
-
-proof fn visit_work(machine: TermMachine, frames: [TermFrame], node: Term, op: Int, at: Int) {
-  require is_runnable(machine), is_visiting(machine, frames, node, op, at)
-  claim work_left(machine)
-    == children_work(machine.ops, op, node, at)
-      + frames_work(machine.ops, frames, node, machine.steps)
 }
