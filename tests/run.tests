@@ -76,6 +76,25 @@ test "a very deep strategy is run" {
   expect summary("a", :repeat(strategy)) == "finished at b after 1"
 }
 
+test "so is a very deep nest of repeats or traversals, and its paused run can be copied" {
+  kind = each(0..4)
+  var strategy = b_to_c
+  for _ in 0..great_depth {
+    strategy = match kind {
+      0 => :repeat(strategy)
+      1 => :top_down(strategy)
+      2 => :bottom_up(strategy)
+      else => :innermost(strategy)
+    }
+  }
+
+  expect summary("a", strategy) == "finished at a after 0"
+  outcome = rewrite.run(term_shape, parse("b"), strategy, 0, apply)
+  for same in List.filled(2, outcome) {
+    expect ending_of(same).summary() == "exhausted at b after 0"
+  }
+}
+
 data Settings is json.Json { strategy: Strategy<Rule> }
 
 test "a strategy is plain data, which can be saved and compared" {
