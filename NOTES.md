@@ -6,10 +6,10 @@
 ## Rules that must always hold
 1. A fold or an unfold gives the answer that ordinary recursion would.
 2. No tree, seed or strategy is so deep that it overflows my stack.
-3. If normalisation says that it finished, none of my rules applies to any subtree.
-4. Whenever a run stops, I get a whole tree, which differs from mine only by rewrites that my rules made.
-5. A run never takes more steps than its budget, always stops, and says truly whether it finished. An unfold never grows past its limit.
+3. If normalisation says that it finished, none of my rules applies to any subtree. That goes for `:innermost(s)` and a repeated traversal too.
+4. Whenever a run stops, I get a whole tree, which differs from mine only by rewrites that my strategy's rules made.
+5. A run never takes more steps than its budget, always stops, and says truly whether it finished. An unfold never grows past its limit, and refuses no tree that's within it.
 6. Stopping and resuming a run doesn't change where it ends up.
 
 ## Other rules
-- A paused run has already been given its next replacement. Resuming with another `apply` still makes that rewrite first.
+- A paused run has already been given its next replacement. Resuming with another `apply` still makes that rewrite first, as one of its steps.

@@ -97,19 +97,20 @@ The package moves subtrees and never copies them, so a fold, an unfold or one tr
 Stet's own `==`, hashing and printing of a recursive value do use the call stack, so on a very deep tree use a fold instead.
 
 ## What's proved
-The proofs, in internals/proofs/, are about one tree type, which has an Int and any number of children at each node. They cover any tree, strategy and budget, with `combine`, `grow` and `apply` looking their answers up in any table. They're about calls that return.
-- `fold` and `fold_borrowed` give the answer of ordinary recursion.
-- A tree from `unfold` is the one that ordinary recursion grows, and has at most `max_nodes` nodes. It fails with `TooManyNodes` only if that tree is larger, or grows forever. It always stops.
-- `run` and `normalize` end just as a plain recursive interpreter of the table above does, with the same tree and steps, and finished or exhausted alike.
-- A run that's resumed any number of times, with the same `apply`, ends as one run with the sum of its budgets does.
-- `run`, `normalize` and `resume` always stop, and don't panic unless a count of steps or of a strategy's parts passes 2^63.
+The proofs, in internals/proofs/, are about one tree type, which has an Int and any number of children at each node. They cover any tree, strategy and budget, with `combine`, `grow` and `apply` looking their answers up in any table. So those never fail or panic, depend only on their arguments, and stay the same when a run is resumed. Memory is taken not to run out.
+- `fold` and `fold_borrowed` give the answer of ordinary recursion, if they return.
+- A tree from `unfold` is the one that ordinary recursion grows, and has at most `max_nodes` nodes. It fails with `TooManyNodes` only if that tree is larger, or grows forever.
+- `run` and `normalize` end just as a plain recursive interpreter does: finished or exhausted alike, with the same tree and steps. That interpreter, in meanings.stet, is the table of strategies above.
+- A run that's resumed any number of times ends as one run with the sum of its budgets does.
 - The tree from `run`, `normalize` or `resume`, finished or exhausted, can be reached from the original by exactly the reported number of rewrites. Each replaces one subtree with what `apply` gives for it, under a label that the strategy names.
 - A run never takes more steps than its budget. It's exhausted only if it has taken them all and one of those labels still applies somewhere.
 - When `normalize` finishes, at once or after any number of resumes, every one of its labels declines every subtree. So does every label in `s`, however `s` is composed, when a run of `:innermost(s)`, `:repeat(:bottom_up(s))` or `:repeat(:top_down(s))` finishes.
+- `unfold`, `run`, `normalize` and `resume` always stop, and don't panic. That leaves out the stack's depth, and a call whose count of steps, seeds or a strategy's parts would reach 2^63. It doesn't say how long they take.
 
 ## What's only tested
-- That depth doesn't overflow the stack, on trees and strategies that are a million deep.
-- Which calls of `apply` a run makes, and in what order, even across resumes. They're compared with a second plain interpreter.
-- The order of a fold's or an unfold's calls, closures that fail, and other tree types.
+- That depth doesn't overflow the stack, on trees and strategies that are 200,000 to a million deep. That includes a closure that fails at the bottom, and copying or dropping a paused run.
+- That `fold`, `fold_borrowed` and `paused.tree()` stop without a panic, and that a call's time is linear.
+- Which calls of `combine`, `grow` and `apply` are made, and in what order, even across resumes. A run's are compared with a second plain interpreter.
+- Closures that fail, resuming with another `apply`, and other tree types.
 
 That `rebuild` takes exactly its children is checked on every call. Nothing checks that it undoes `split`.

@@ -13,8 +13,8 @@ import ./op_meanings { ops_follow_strategy }
 import ./rewrites { TermOutcome, TermPaused }
 import ./strategies { IntStrategy }
 import ./terms { Term, term_shape }
-import ./work { a_move_is_work_done, work_left }
 import ./whole_trees { RuleTable, TermMachine, machine_tree }
+import ./work { a_move_is_work_done, work_left }
 
 // How the plain interpreter ends, given this budget all at once.
 pub spec fn meaning(table: RuleTable, origin: Term, strategy: IntStrategy, budget: Int) -> State {
