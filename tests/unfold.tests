@@ -48,6 +48,17 @@ test "a seed that grows forever is stopped, counting the seeds that are waiting"
   expect "{TooManyNodes { max_nodes: 100 }}".ends_with("max_nodes, which is 100")
 }
 
+test "an unfold with no room for the root doesn't grow it" {
+  max_nodes = each(0, -1, Int.min_value())
+  var calls = 0
+  expect rewrite.unfold(term_shape, Symbol.a, max_nodes, seed => {
+    calls += 1
+    (seed, [])
+  }) fails TooManyNodes { max_nodes: max_nodes }
+
+  expect calls == 0
+}
+
 test "an unfold passes on its closure's failure" {
   expect rewrite.unfold(term_shape, parse("a(bc)"), 100, seed => {
     if seed.symbol == :c { fail Barren {} }
