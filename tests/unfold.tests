@@ -29,6 +29,22 @@ test "an unfold fails exactly when the tree has too many nodes" (term: Term) {
   ) fails TooManyNodes { .. }
 }
 
+test "an unfold grows seeds for just as long as the tree could still fit its limit" (term: Term) {
+  for max_nodes in -1..=parents_first(term).size {
+    var known_nodes = 1  // The root, and every seed that `grow` has returned.
+    _ = rewrite.unfold(term_shape, term, max_nodes, seed => {
+      expect known_nodes <= max_nodes
+      known_nodes += seed.children.size
+      term_shape.split(seed)
+    }) catch TooManyNodes(_) {
+      expect known_nodes > max_nodes
+      continue
+    }
+
+    expect known_nodes <= max_nodes
+  }
+}
+
 test "a seed can be any value" {
   grown = rewrite.unfold(term_shape, 3, 100, n => {
     if n < 2 { (:b, []) } else { (:a, [n - 1, n - 2]) }
