@@ -10,14 +10,15 @@ internal data Call<Seed, Head, Answer> {
 // Splits each seed into a head and more seeds, and combines the head with those seeds' answers. It
 // calls `split` and `combine` in the order that ordinary recursion would, from left to right.
 //
-// After each split, `check_count` is told how many seeds there have been, and may fail. That
-// includes the seeds that are still waiting, so a limit on it also limits the memory that's used.
+// At the start and after each split, `check_count` is told how many seeds there have been, and may
+// fail. That includes those that are still waiting, so a limit on it also limits the memory used.
 pub fn recurse<Seed, Head, Answer, E>(
   take root: Seed,
   split: fn(take Seed) -> (Head, List<Seed>) fails E,
   combine: fn(take Head, take List<Answer>) -> Answer fails E,
   check_count: fn(Int) fails E,
 ) -> Answer fails E {
+  check_count(1)
   var callers = List<Call<Seed, Head, Answer>>()
   var call = Call<Seed, Head, Answer>.new(split(root))
   var count = 1 + call.waiting.size

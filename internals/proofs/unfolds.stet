@@ -38,6 +38,8 @@ pub fn annotated_unfold(table: GrowTable, root: Int, max_nodes: Int) -> Term fai
   claim if fails { is_too_large(table, root, max_nodes) }
   claim if fails TooManyNodes(failure) { failure.max_nodes == max_nodes }
 
+  if max_nodes < 1 { fail TooManyNodes { max_nodes } }
+
   spec var seeds: [Int] = [root]  // The seed of each caller, and then that of the call.
   var callers = List<GrowCall>()
   var call = GrowCall.new(grow(table, root))
