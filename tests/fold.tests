@@ -31,6 +31,15 @@ test "so does a fold of a borrowed tree" (term: Term) {
   expect answer == show(term) and calls == children_first(term)
 }
 
+test "a borrowed fold's answer can be a part of the tree" {
+  term = parse("a(b(c)d)")
+  leftmost = rewrite.fold_borrowed<Term, read Term>(term, child_terms, (node, leaves) => {
+    if leaves.is_empty() { node } else { leaves[0] }
+  })
+
+  expect show(leftmost) == "c"
+}
+
 test "a fold stops at the first failure" {
   var calls = ""
   expect rewrite.fold(term_shape, parse("a(bc(d)b)"), (symbol, _) => {
