@@ -1,0 +1,81 @@
+// Each call is tried on types that can do as little as it allows. If one asks more of a type than
+// it needs, such as that it can be copied or holds no borrow, these stop compiling.
+import rewrite { Children, Shape }
+import ./terms { Symbol, Term, child_terms, show, term_shape }
+
+// A tree that borrows from another, as a parser's often does from its source.
+data View { source: read Term, children: List<View> }
+
+fn child_views(view: View) -> List<read View> {
+  var children = List<read View>()
+  for child in view.children { children.push(child) }
+  children
+}
+
+test "a borrowed fold can build a tree that borrows, and fold one" (term: Term) {
+  view = rewrite.fold_borrowed<Term, View>(term, child_terms, (source, children) => {
+    View { source, children }
+  })
+
+  owned = rewrite.fold_borrowed<View, Term>(view, child_views, (node, children) => {
+    Term { symbol: node.source.symbol, children }
+  })
+
+  expect owned == term
+}
+
+test "a fold's answers and an unfold's seeds can be borrows" (term: Term) {
+  grown = rewrite.unfold<Term, Symbol, read Term>(term_shape, term, Int.max_value(), seed => {
+    (seed.symbol, child_terms(seed))
+  })
+
+  expect grown == term
+
+  text = show(term)
+  root = rewrite.fold<Term, Symbol, Str>(term_shape, grown, (symbol, _) => {
+    at = text.find_bytes(symbol.name) else panic("every symbol is shown")
+    text[at..=at]
+  })
+
+  expect root == term.symbol.name
+}
+
+// Neither of these can be copied, compared or printed.
+unique type Token { symbol: Symbol }
+type TokenTree { token: Token, children: List<TokenTree> }
+
+const token_shape = Shape<TokenTree, Token> { split, rebuild }
+
+fn split(take tree: TokenTree) -> (Token, List<TokenTree>) { (take tree.token, take tree.children) }
+
+fn rebuild(take token: Token, edit children: Children<TokenTree>) -> TokenTree {
+  TokenTree { token, children: children.rest() }
+}
+
+fn to_tokens(term: Term) -> TokenTree {
+  rewrite.unfold(token_shape, term, Int.max_value(), seed => {
+    (Token { symbol: seed.symbol }, seed.children)
+  })
+}
+
+fn from_tokens(take tree: TokenTree) -> Term {
+  rewrite.fold<TokenTree, Token, Term>(token_shape, tree, (token, children) => {
+    Term { symbol: token.symbol, children }
+  })
+}
+
+// Replaces a leaf that has this symbol with a d.
+fn replace_leaf(symbol: Symbol, tree: TokenTree) -> TokenTree? {
+  if tree.token.symbol != symbol or not tree.children.is_empty() { return none }
+  TokenTree { token: Token { symbol: :d }, children: [] }
+}
+
+test "a tree that can't be copied is grown, rewritten, paused, resumed and folded" {
+  tree = to_tokens(terms.parse("a(bc(b)b)"))
+  first = rewrite.run(token_shape, tree, :top_down(:rule(Symbol.b)), 1, replace_leaf)
+  :exhausted(paused) = take first else panic("one step isn't enough")
+  :exhausted(again) = take paused.resume(1, replace_leaf) else panic("nor are two")
+  last = rewrite.normalize(token_shape, again.tree(), [Symbol.b], 1, replace_leaf)
+  :finished(rewritten, _) = take last else panic("one leaf was left")
+  expect show(from_tokens(rewritten)) == "a(dc(d)d)"
+}
