@@ -59,7 +59,7 @@ demo/main.stet is a longer program, which also unfolds, resumes a run and tidies
 | Call | What it does |
 |-|-|
 | `fold(shape, tree, combine)` | Combines each node's head with its children's answers. It takes the tree, so one that you go on using is copied once. |
-| `fold_borrowed(tree, children, combine)` | The same with no copy, given a function that returns a node's children as a `List<read Tree>`. |
+| `fold_borrowed(tree, children, combine)` | The same with no copy, given a function that returns a node's children as a `List<read Tree>`. An answer may borrow from the tree. |
 | `unfold(shape, seed, max_nodes, grow)` | Grows a tree, where `grow` turns a seed into a head and more seeds. It fails with `TooManyNodes` if the tree would have more than `max_nodes`. |
 | `run(shape, tree, strategy, budget, apply)` | Rewrites by a strategy, and returns `:finished(tree, steps)` or `:exhausted(paused)`. |
 | `normalize(shape, tree, labels, budget, apply)` | Rewrites until no rule applies anywhere. It's a run of `:innermost(:rules(labels))`. |

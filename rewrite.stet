@@ -47,8 +47,8 @@ pub fn fold<Tree: Owned, Head: Owned, Answer, E>(
 }
 
 // A fold that only reads the tree, and gives `combine` each whole node. If you keep using your
-// tree, this saves the copy that `fold` would be given.
-pub fn fold_borrowed<Tree, Answer: Owned, E>(
+// tree, this saves the copy that `fold` would be given. An answer may borrow from the tree.
+pub fn fold_borrowed<Tree, Answer, E>(
   tree: Tree,
   children: fn(Tree) -> List<read Tree>,
   combine: fn(Tree, take List<Answer>) -> Answer fails E,

@@ -45,7 +45,7 @@ internal fn Call.new(take parts: (Head, List<Seed>)) -> Call<Seed, Head, Answer>
 }
 
 // The same recursion over a tree that's only borrowed.
-pub fn fold_borrowed<Tree, Answer: Owned, E>(
+pub fn fold_borrowed<Tree, Answer, E>(
   tree: Tree,
   children: fn(Tree) -> List<read Tree>,
   combine: fn(Tree, take List<Answer>) -> Answer fails E,
