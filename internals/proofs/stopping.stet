@@ -9,7 +9,7 @@ import ./rewrites { TermOutcome, TermPaused }
 import ./strategies { IntStrategy }
 import ./terms { Term, term_shape }
 import ./unfolds { GrowTable, annotated_unfold }
-import ./whole_trees { RuleTable, apply }
+import ./whole_trees { RuleTable, TermMachine, apply }
 
 pub fn unfold(table: GrowTable, root: Int, max_nodes: Int) -> Term fails TooManyNodes {
   claim same as annotated_unfold
@@ -40,4 +40,12 @@ pub fn resume(
   claim same as exact_resume
 
   rewrites.resume(table, paused, budget)
+}
+
+// A run's claims excuse every panic in `Machine.rewrite`. This shows that it has only the one.
+pub fn make_rewrite(edit machine: TermMachine, take replacement: Term) {
+  proved require machine.steps < Int.max_value()
+  claim never panics
+
+  machine.rewrite(replacement)
 }
