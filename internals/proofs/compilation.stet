@@ -2,6 +2,7 @@
 import ../programs { Branch, Op, OpId, Program, finish }
 import ../recursion { Call }
 import ./strategies { IntStrategy, labels_of, parts_of, size_of }
+import ./terms { add_to_count }
 
 pub type IntOp = Op<Int>
 pub type IntProgram = Program<Int>
@@ -98,7 +99,7 @@ type CompileCall = Call<read IntStrategy, read IntStrategy, OpId>
 pub fn annotated_compile(strategy: IntStrategy) -> IntProgram {
   claim same as compile
   claim terminates
-  claim never panics except [annotated_compile]  // `count` overflows after 2^63 parts.
+  claim never panics except [add_to_count]
   claim is_compiled(result, strategy)
   claim uses_labels_of(result.ops, strategy)
 
@@ -123,7 +124,7 @@ pub fn annotated_compile(strategy: IntStrategy) -> IntProgram {
     if call.waiting.pop() is some(part) {
       callers.push(call)
       call = Call.new(programs.split(part))
-      count += call.waiting.size
+      count = add_to_count(count, call.waiting.size)
       proof size_of_parts(part, call)
     } else {
       spec before = program.ops

@@ -12,7 +12,7 @@ import ./moves { is_runnable }
 import ./op_meanings { ops_follow_strategy }
 import ./rewrites { TermOutcome, TermPaused }
 import ./strategies { IntStrategy }
-import ./terms { Term, term_shape }
+import ./terms { Term, add_to_count, term_shape }
 import ./whole_trees { RuleTable, TermMachine, machine_tree }
 import ./work { a_move_is_work_done, work_left }
 
@@ -89,7 +89,7 @@ pub fn exact_run(
 ) -> TermOutcome {
   claim same as rewrites.run
   claim terminates
-  claim never panics except [Machine.rewrite, annotated_compile, "deep values"]
+  claim never panics except [Machine.rewrite, add_to_count, "deep values"]
   claim ending_of(result) == meaning(table, term, strategy, budget)
   claim is_outcome_of(table, term, strategy, result)
 

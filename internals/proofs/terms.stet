@@ -26,3 +26,7 @@ pub spec fn node_count(term: Term) -> Int {
 
 // A proof's numbers have no limit, and this says that one is an Int that code could hold.
 pub spec fn fits(number: Int) -> Bool { Int.min_value() <= number <= Int.max_value() }
+
+// Adds to a count of seeds, which overflows at 2^63. The claims excuse this function, and not the
+// loop that counts, since that would also excuse a `require` in any function that the loop calls.
+pub fn add_to_count(count: Int, more: Int) -> Int { count + more }

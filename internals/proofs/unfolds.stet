@@ -2,7 +2,7 @@
 // trees that are over it.
 import rewrite { TooManyNodes }
 import ../recursion { Call }
-import ./terms { Term, node_count, term_shape }
+import ./terms { Term, add_to_count, node_count, term_shape }
 
 // Gives a seed's symbol and its children's seeds. It may have cycles, which grow forever.
 pub type GrowTable = Map<Int, (Int, List<Int>)>
@@ -32,7 +32,7 @@ type GrowCall = Call<Int, Int, Term>
 pub fn annotated_unfold(table: GrowTable, root: Int, max_nodes: Int) -> Term fails TooManyNodes {
   claim same as unfold
   claim terminates
-  claim never panics except [annotated_unfold]  // `count` overflows after 2^63 seeds.
+  claim never panics except [add_to_count]
   claim if succeeds { grows_into(table, root, result) }
   claim if succeeds { node_count(result) <= max_nodes }
   claim if fails { is_too_large(table, root, max_nodes) }
@@ -60,7 +60,7 @@ pub fn annotated_unfold(table: GrowTable, root: Int, max_nodes: Int) -> Term fai
       spec seeds = seeds + [seed]
       callers.push(call)
       call = Call.new(grow(table, seed))
-      count += call.waiting.size
+      count = add_to_count(count, call.waiting.size)
       proof call_is_counted(table, seed, call, [], 0)
       proof callers_are_counted(table, seeds, callers, known_nodes(call))
       if count > max_nodes { fail TooManyNodes { max_nodes } }
