@@ -1,7 +1,7 @@
-// Proves that a fold of a borrowed tree gives the answer of ordinary recursion.
+// Proves that a fold of a borrowed tree stops, with the answer of ordinary recursion.
 import rewrite
 import ../recursion { Call }
-import ./terms { Term, fits }
+import ./terms { Term, add_to_count, fits, passes_left, passes_of_children }
 
 // Gives a node's answer, from the whole node and its children's answers.
 pub type NodeTable = Map<(Term, List<Int>), Int>
@@ -19,7 +19,8 @@ fn children_of(term: Term) -> List<read Term> {
   children
 }
 
-pub fn fold_borrowed(table: NodeTable, term: Term) -> Int {
+// This is inline so that stopping.stet can follow its loop.
+pub inline fn fold_borrowed(table: NodeTable, term: Term) -> Int {
   rewrite.fold_borrowed<Term, Int>(term, children_of, (node, answers) => {
     combine(table, node, answers)
   })
@@ -35,16 +36,25 @@ type BorrowedCall = Call<read Term, read Term, Int>
 
 pub fn annotated_fold_borrowed(table: NodeTable, term: Term) -> Int {
   claim same as fold_borrowed
+  claim terminates
+  claim never panics except [add_to_count, "deep values"]
   claim result == recursive_fold(table, term)
 
   var callers = List<BorrowedCall>()
   var call = BorrowedCall.new((term, children_of(term)))
+  var count = 1 + call.waiting.size
   loop {
     invariant root_answer(table, callers, answer_of(table, call, [])) == recursive_fold(table, term)
+    invariant count >= 1  // Nothing else reads it. It's here because `recurse` keeps it.
+    decreases passes_left(call.waiting) + callers.sum(caller => passes_left(caller.waiting))
 
     if call.waiting.pop() is some(node) {
       callers.push(call)
       call = Call.new((node, children_of(node)))
+      count = add_to_count(count, call.waiting.size)
+      prove call.waiting.reversed() == node.children
+      prove answer_of(table, call, []) == recursive_fold(table, node)
+      proof passes_of_children(node, call.waiting)
     } else {
       answer = combine(table, call.head, call.answers)
       call = callers.pop() else return answer

@@ -1,7 +1,7 @@
-// Proves that a fold gives the answer of ordinary recursion.
+// Proves that a fold stops, with the answer of ordinary recursion.
 import rewrite
 import ../recursion { Call }
-import ./terms { Term, fits, term_shape }
+import ./terms { Term, add_to_count, fits, passes_left, passes_of_children, term_shape }
 
 // Gives a node's answer, from its symbol and its children's answers.
 pub type CombineTable = Map<(Int, List<Int>), Int>
@@ -26,16 +26,24 @@ type FoldCall = Call<Term, Int, Int>
 
 pub fn annotated_fold(table: CombineTable, term: Term) -> Int {
   claim same as fold
+  claim terminates
+  claim never panics except [add_to_count]
   claim result == recursive_fold(table, term)
 
   var callers = List<FoldCall>()
   var call = FoldCall.new(term_shape.split(term))
+  var count = 1 + call.waiting.size
   loop {
     invariant root_answer(table, callers, answer_of(table, call, [])) == recursive_fold(table, term)
+    invariant count >= 1  // Nothing else reads it. It's here because `recurse` keeps it.
+    decreases passes_left(call.waiting) + callers.sum(caller => passes_left(caller.waiting))
 
     if call.waiting.pop() is some(seed) {
+      spec node = seed
       callers.push(call)
       call = Call.new(term_shape.split(seed))
+      count = add_to_count(count, call.waiting.size)
+      proof passes_of_children(node, call.waiting)
     } else {
       answer = combine(table, call.head, call.answers)
       call = callers.pop() else return answer

@@ -4,12 +4,26 @@
 // would be true of a real one that never did. Here it's claimed the other way round: whenever the
 // annotated function returns, so does the real one.
 import rewrite { Budget, TooManyNodes }
+import ./borrowed_folds { NodeTable, annotated_fold_borrowed }
+import ./folds { CombineTable, annotated_fold }
 import ./outcomes { exact_normalize, exact_resume, exact_run, is_pause_of }
 import ./rewrites { TermOutcome, TermPaused }
 import ./strategies { IntStrategy }
 import ./terms { Term, term_shape }
 import ./unfolds { GrowTable, annotated_unfold }
 import ./whole_trees { RuleTable, TermMachine, apply }
+
+pub fn fold(table: CombineTable, term: Term) -> Int {
+  claim same as annotated_fold
+
+  folds.fold(table, term)
+}
+
+pub fn fold_borrowed(table: NodeTable, term: Term) -> Int {
+  claim same as annotated_fold_borrowed
+
+  borrowed_folds.fold_borrowed(table, term)
+}
 
 pub fn unfold(table: GrowTable, root: Int, max_nodes: Int) -> Term fails TooManyNodes {
   claim same as annotated_unfold

@@ -24,6 +24,27 @@ pub spec fn node_count(term: Term) -> Int {
   1 + term.children.sum(child => node_count(child))
 }
 
+// How many more passes a fold's loop makes for a call, given the children that it hasn't started.
+// Each node takes one pass to start, and one to finish.
+pub spec fn passes_left(waiting: [Term]) -> Int {
+  claim result >= 1
+
+  1 + 2 * waiting.sum(child => node_count(child))
+}
+
+pub proof fn passes_of_children(term: Term, waiting: [Term]) {
+  require waiting == term.children.reversed()
+  claim passes_left(waiting) == 2 * node_count(term) - 1
+
+  reversed_counts(term.children)
+}
+
+proof fn reversed_counts(terms: [Term]) {
+  claim terms.reversed().sum(term => node_count(term)) == terms.sum(term => node_count(term))
+
+  if terms.size > 0 { reversed_counts(terms[1..]) }
+}
+
 // A proof's numbers have no limit, and this says that one is an Int that code could hold.
 pub spec fn fits(number: Int) -> Bool { Int.min_value() <= number <= Int.max_value() }
 
