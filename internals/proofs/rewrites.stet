@@ -195,6 +195,8 @@ pub fn paused_tree(take paused: TermPaused) -> Term { paused.tree() }
 pub fn annotated_paused_tree(take paused: TermPaused) -> Term {
   proved require is_well_formed(paused.machine)
   claim same as paused_tree
+  claim terminates
+  claim never panics
   claim result == machine_tree(paused.machine)
 
   whole_trees.annotated_into_tree(take paused.machine)

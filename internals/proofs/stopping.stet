@@ -7,7 +7,7 @@ import rewrite { Budget, TooManyNodes }
 import ./borrowed_folds { NodeTable, annotated_fold_borrowed }
 import ./folds { CombineTable, annotated_fold }
 import ./outcomes { exact_normalize, exact_resume, exact_run, is_pause_of }
-import ./rewrites { TermOutcome, TermPaused }
+import ./rewrites { TermOutcome, TermPaused, annotated_paused_tree }
 import ./strategies { IntStrategy }
 import ./terms { Term, term_shape }
 import ./unfolds { GrowTable, annotated_unfold }
@@ -54,6 +54,18 @@ pub fn resume(
   claim same as exact_resume
 
   rewrites.resume(table, paused, budget)
+}
+
+pub fn paused_tree(
+  take paused: TermPaused,
+  table: RuleTable,
+  origin: Term,
+  strategy: IntStrategy,
+) -> Term {
+  proved require is_pause_of(table, origin, strategy, paused)
+  claim same as annotated_paused_tree
+
+  paused.tree()
 }
 
 // A run's claims excuse every panic in `Machine.rewrite`. This shows that it has only the one.
