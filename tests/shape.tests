@@ -1,6 +1,7 @@
 import rewrite { Children, Shape }
 import sim
 import tasks
+import ./terms { Symbol, Term, term_shape }
 
 type Pair = leaf | pair(Pair, Pair)
 
@@ -27,6 +28,18 @@ test "rebuild takes its children from left to right" {
   inner = Pair.pair(:leaf, :leaf)
   expect pair_shape.join(true, [inner, :leaf]) == :pair(inner, :leaf)
   expect pair_of_leaves(2) == inner
+}
+
+fn rebuild_singly(take symbol: Symbol, edit children: Children<Term>, count: Int) -> Term {
+  first = List.filled_by(count, _ => children.next())
+  Term { symbol, children: first + children.rest() }
+}
+
+test "so it does if it takes any number of them singly, and then the rest" (term: Term) {
+  for count in 0..=term.children.size {
+    shape = Shape<Term, Symbol> { ..term_shape, rebuild: rebuild_singly(_, _, count) }
+    expect shape.join(term.symbol, term.children) == term
+  }
 }
 
 test "a node with too few or too many children is a panic, and never a damaged tree" {
