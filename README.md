@@ -66,7 +66,11 @@ demo/main.stet is a longer program, which also unfolds, resumes a run and tidies
 | `paused.tree()`, `paused.steps()` | The whole tree as it stands, and the steps taken so far. |
 | `paused.resume(budget, apply)` | Carries on from exactly where the run stopped. Steps are counted from the run's start. |
 
-If `combine`, `grow` or `apply` fails, the call stops and passes that failure on.
+If `combine`, `grow` or `apply` fails, the call stops and passes that failure on, and returns no tree.
+
+Resume with the same rules. A paused run already holds its next replacement, and won't go back over subtrees that it has finished. To change the rules, start a new run on `paused.tree()`.
+
+A tree that holds a borrow, such as a `Str`, can't have a `Shape`. `fold_borrowed` can fold one, and can convert it to a tree that owns its data and back again.
 
 `split` and `rebuild` have to undo each other, so `rebuild` mustn't simplify or reorder anything. It's a panic if `rebuild` takes more children than there are, or leaves some.
 
@@ -87,30 +91,35 @@ A strategy never fails. It makes some rewrites or none, and a rewrite is never u
 They nest, as in `:sequence([:top_down(:rule(:rename)), :innermost(:rules([:merge, :drop]))])`.
 
 ## Budgets and costs
-**A step is one rewrite,** even one that returns the same tree. A rule that declines costs nothing. A run is exhausted only when a rule has applied and there's no step left for it, so a budget of 0 asks whether there's anything to do. The budget doesn't limit the tree's size: a rule that doubles a subtree can fill memory in 40 steps.
+**A step is one rewrite,** even one that returns the same tree. A rule that declines costs nothing. A run is exhausted only when a rule has applied and there's no step left for it, so a budget of 0 asks whether there's anything to do. A negative budget is a panic.
 
-The package moves subtrees and never copies them, so a fold, an unfold or one traversal takes linear time: about 0.3 s for two million nodes that are a million deep. Three things can cost more:
+**The budget doesn't limit time or memory,** so don't rely on it to contain a strategy from someone you don't trust. A rule that doubles a subtree can fill memory in 40 steps, and a strategy can search for hours without taking one.
+
+The package moves subtrees and never copies them, so a fold, an unfold or one traversal takes linear time: about 0.3 s for two million nodes that are a million deep. These can cost more:
 - A rule copies the parts of its subtree that it keeps. If those are large, hold children as `Frozen` values, as test/large.stet does.
 - `:innermost` and `normalize` traverse each replacement again, which is quadratic if most rewrites keep most of a deep tree. With the example's types, 10,000 such rewrites in a tree that's 20,000 deep take 9 s. `:repeat(:bottom_up(s))` also ends only where `s` rewrites nothing, and is faster if a few passes are enough.
+- A traversal inside another runs again on every subtree. Two are quadratic in the tree's depth, and more are worse: 14 nested traversals of a tree that's 14 deep take 4 s. To run one after another, use `:sequence`.
+- A subtree that's shared through `Frozen` is visited once for each place that has it, and a traversal rebuilds each separately, even if it rewrites nothing. So 24 nodes that each hold the one below twice take 2 s and 1 GB.
 - A list pattern copies what it matches. If a fold's answers are large, move them out with `answers.remove(0)`.
 
 Stet's own `==`, hashing and printing of a recursive value do use the call stack, so on a very deep tree use a fold instead.
 
 ## What's proved
 The proofs, in internals/proofs/, are about one tree type, which has an Int and any number of children at each node. They cover any tree, strategy and budget, with `combine`, `grow` and `apply` looking their answers up in any table. So those never fail or panic, depend only on their arguments, and stay the same when a run is resumed. Memory is taken not to run out.
-- `fold` and `fold_borrowed` give the answer of ordinary recursion, if they return.
+- `fold` and `fold_borrowed` give the answer of ordinary recursion.
 - A tree from `unfold` is the one that ordinary recursion grows, and has at most `max_nodes` nodes. It fails with `TooManyNodes` only if that tree is larger, or grows forever.
 - `run` and `normalize` end just as a plain recursive interpreter does: finished or exhausted alike, with the same tree and steps. That interpreter, in meanings.stet, is the table of strategies above.
 - A run that's resumed any number of times ends as one run with the sum of its budgets does.
 - The tree from `run`, `normalize` or `resume`, finished or exhausted, can be reached from the original by exactly the reported number of rewrites. Each replaces one subtree with what `apply` gives for it, under a label that the strategy names.
 - A run never takes more steps than its budget. It's exhausted only if it has taken them all and one of those labels still applies somewhere.
 - When `normalize` finishes, at once or after any number of resumes, every one of its labels declines every subtree. So does every label in `s`, however `s` is composed, when a run of `:innermost(s)`, `:repeat(:bottom_up(s))` or `:repeat(:top_down(s))` finishes.
-- `unfold`, `run`, `normalize` and `resume` always stop, and don't panic. That leaves out the stack's depth, and a call whose count of steps, seeds or a strategy's parts would reach 2^63. It doesn't say how long they take.
+- Both folds, `unfold`, `run`, `normalize`, `resume` and `paused.tree()` always stop, and don't panic. That leaves out the stack's depth, and a call whose count of steps, nodes or a strategy's parts would reach 2^63. It doesn't say how long they take.
+- Taking some or all of a node's children by `next`, and then the others by `rest`, gives the same children in the same order as `rest` alone, which is what the proofs' `rebuild` uses.
 
 ## What's only tested
 - That depth doesn't overflow the stack, on trees and strategies that are 200,000 to a million deep. That includes a closure that fails at the bottom, and copying or dropping a paused run.
-- That `fold`, `fold_borrowed` and `paused.tree()` stop without a panic, and that a call's time is linear.
-- Which calls of `combine`, `grow` and `apply` are made, and in what order, even across resumes. A run's are compared with a second plain interpreter.
+- That `fold`, `unfold` and a single traversal take linear time.
+- Which calls of `combine`, `grow` and `apply` are made, and in what order, even across resumes. A run's are compared with a second plain interpreter. `grow` is never called once the tree is known to be too large.
 - Closures that fail, resuming with another `apply`, and other tree types.
 
-That `rebuild` takes exactly its children is checked on every call. Nothing checks that it undoes `split`.
+That `rebuild` takes exactly its children is checked on every call. Nothing checks that it undoes `split`, and one that doesn't changes the tree without a step.

@@ -10,6 +10,7 @@ import ./internals/shapes
 
 // Describes a recursive type by two functions that undo each other. `split` takes a node apart into
 // its head, which is all of it but its children, and those children. `rebuild` puts them together.
+// The type can't hold a borrow, such as a Str. `fold_borrowed` accepts one that does.
 pub type Shape<Tree: Owned, Head: Owned> = shapes.Shape<Tree, Head>
 
 // The children that a Shape's `rebuild` is given. It has to take them all, by `next` or `rest`.
