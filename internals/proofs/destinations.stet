@@ -65,6 +65,7 @@ pub proof fn progress_keeps_destination(
   require is_runnable(machine), is_progress(context.table, machine, progress)
   claim keeps_destination(context, machine, progress)
 
+  // The one hard case is moving on from a finished child, which has to be put back in its parent.
   op = machine.ops[machine.next]
   if progress is :moved(next) {
     if op is :finish and machine.frames.last() is some(:parent(parent)) {

@@ -35,14 +35,6 @@ pub spec fn passes_left(waiting: [Term]) -> Int {
 pub proof fn passes_of_children(term: Term, waiting: [Term]) {
   require waiting == term.children.reversed()
   claim passes_left(waiting) == 2 * node_count(term) - 1
-
-  reversed_counts(term.children)
-}
-
-proof fn reversed_counts(terms: [Term]) {
-  claim terms.reversed().sum(term => node_count(term)) == terms.sum(term => node_count(term))
-
-  if terms.size > 0 { reversed_counts(terms[1..]) }
 }
 
 // A proof's numbers have no limit, and this says that one is an Int that code could hold.
