@@ -6,6 +6,8 @@ import ./internals/machines { Machine }
 import ./internals/programs
 import ./internals/recursion
 import ./internals/runs
+import ./internals/scoped_runs
+import ./internals/scopes { Scopes }
 import ./internals/shapes
 
 // Describes a recursive type by two functions that undo each other. `split` takes a node apart into
@@ -28,6 +30,17 @@ pub type Outcome<Tree: Owned, Head: Owned, Label: Owned + Copy> = runs.Outcome<T
 // A run that exhausted its budget. `tree()` returns the whole tree as it stands, `steps()` says
 // how many it has taken, and `resume(budget, apply)` carries on.
 pub type Paused<Tree: Owned, Head: Owned, Label: Owned + Copy> = runs.Paused<Tree, Head, Label>
+
+// What a scope function says about a child: `:open(scope)`, or `:closed` to keep the run out of it.
+pub type Place<Scope: Owned> = scopes.Place<Scope>
+
+// How a scoped run ended, with the same two cases as an Outcome.
+pub type ScopedOutcome<Tree: Owned, Head: Owned, Label: Owned + Copy, Scope: Owned> =
+  scoped_runs.ScopedOutcome<Tree, Head, Label, Scope>
+
+// A scoped run that exhausted its budget. It has `tree()` and `steps()`, as Paused does.
+pub type ScopedPaused<Tree: Owned, Head: Owned, Label: Owned + Copy, Scope: Owned> =
+  scoped_runs.ScopedPaused<Tree, Head, Label, Scope>
 
 pub data TooManyNodes { max_nodes: Int }
 
@@ -96,4 +109,21 @@ pub fn normalize<Tree: Owned, Head: Owned, Label: Owned + Copy, E>(
   apply: fn(Label, Tree) -> Tree? fails E,
 ) -> Outcome<Tree, Head, Label> fails E {
   runs.spend(Machine.new(shape, tree, programs.normalizer(labels)), budget, apply)
+}
+
+// A run whose rules are also given their subtree's scope. The root has `scope`. Each time that a
+// traversal comes to a child, `place_of` is given the parent's scope, the parent's head and the
+// children to the left as they now stand. It returns the child's scope, or closes the child, which
+// the traversal then passes over. If either function fails, so does the run.
+pub fn run_scoped<Tree: Owned, Head: Owned, Label: Owned + Copy, Scope: Owned, E>(
+  shape: Shape<Tree, Head>,
+  take tree: Tree,
+  strategy: Strategy<Label>,
+  budget: Budget,
+  take scope: Scope,
+  place_of: fn(Scope, Head, [Tree]) -> Place<Scope> fails E,
+  apply: fn(Label, Tree, Scope) -> Tree? fails E,
+) -> ScopedOutcome<Tree, Head, Label, Scope> fails E {
+  machine = Machine.new(shape, tree, programs.compile(strategy))
+  scoped_runs.spend(machine, Scopes { root: scope }, budget, place_of, apply)
 }

@@ -108,6 +108,14 @@ fn first_rewrite<Tree: Owned, Label: Owned + Copy, E>(
   none
 }
 
+// Whether the next op moves on from a child, to the next one or back to their parent.
+pub fn Machine.is_leaving_child(self) -> Bool {
+  @ops[@next] is :finish and @frames.last() is some(:parent(_))
+}
+
+// Moves on from the child that the machine has just come to, without running anything on it.
+pub fn Machine.pass_over(edit self) { @next = programs.finish }
+
 // Makes the rewrite that `advance` found.
 pub fn Machine.rewrite(edit self, take replacement: Tree) {
   @focus = replacement
