@@ -1,7 +1,10 @@
 import rewrite { Strategy }
 import ./rules { Rule, SmallBudget, apply, ending_of }
-import ./scoping { ScopedRule, scoped_ending, scoped_summary }
-import ./terms { Term, term_shape }
+import ./scoped_model { CallList, Calls, ScopedModel, recorded_apply, recorded_place }
+import ./scoping { Clauses, ScopedRule, scoped_ending, scoped_summary }
+import ./terms { Symbol, Term, term_shape }
+
+with Calls = CallList()
 
 const a_to_b: Strategy<ScopedRule> = :rule(:anywhere(:rename(:a, :b)))
 const to_scope: Strategy<ScopedRule> = :rule(:to_scope)
@@ -67,4 +70,26 @@ test "with nothing closed and rules that ignore the scope, a run asks and ends a
 
   expect scoped_ending(scoped) == ending_of(plain)
   expect asked == asked_plainly
+}
+
+test "a scoped run makes the calls that a plain interpreter does, and ends as it does" (
+  term: Term,
+  strategy: Strategy<ScopedRule>,
+  start: Symbol,
+  clauses: Clauses,
+  budget: SmallBudget,
+) {
+  var model = ScopedModel(term, start, clauses, budget)
+  outcome = rewrite.run_scoped(
+    term_shape,
+    term,
+    strategy,
+    budget,
+    start,
+    (scope, head, left) => recorded_place(clauses, scope, head, left),
+    recorded_apply,
+  )
+
+  expect scoped_ending(outcome) == model.ending(strategy)
+  expect Calls.made == model.calls
 }
