@@ -38,7 +38,8 @@ pub type Place<Scope: Owned> = scopes.Place<Scope>
 pub type ScopedOutcome<Tree: Owned, Head: Owned, Label: Owned + Copy, Scope: Owned> =
   scoped_runs.ScopedOutcome<Tree, Head, Label, Scope>
 
-// A scoped run that exhausted its budget. It has `tree()` and `steps()`, as Paused does.
+// A scoped run that exhausted its budget. It has `tree()` and `steps()`, as Paused does, and
+// `resume(budget, place_of, apply)` carries on.
 pub type ScopedPaused<Tree: Owned, Head: Owned, Label: Owned + Copy, Scope: Owned> =
   scoped_runs.ScopedPaused<Tree, Head, Label, Scope>
 

@@ -40,6 +40,21 @@ pub fn spend<Tree: Owned, Head: Owned, Label: Owned + Copy, Scope: Owned, E>(
   }
 }
 
+// Carries on from where the run stopped, for up to `budget` more steps. The outcome's count of
+// steps includes the earlier ones.
+pub fn ScopedPaused.resume<Tree: Owned, Head: Owned, Label: Owned + Copy, Scope: Owned, E>(
+  take self,
+  budget: Budget,
+  place_of: fn(Scope, Head, [Tree]) -> Place<Scope> fails E,
+  apply: fn(Label, Tree, Scope) -> Tree? fails E,
+) -> ScopedOutcome<Tree, Head, Label, Scope> fails E {
+  if budget == 0 { return :exhausted(self) }
+
+  var machine = take @run.machine
+  machine.rewrite(take @run.replacement)
+  spend(machine, take @scopes, budget - 1, place_of, apply)
+}
+
 // Returns the whole tree, with its closed parts and every rewrite that has been made so far.
 pub fn ScopedPaused.tree(take self) -> Tree { (take @run).tree() }
 
