@@ -128,3 +128,18 @@ pub fn run_scoped<Tree: Owned, Head: Owned, Label: Owned + Copy, Scope: Owned, E
   machine = Machine.new(shape, tree, programs.compile(strategy))
   scoped_runs.spend(machine, Scopes { root: scope }, budget, place_of, apply)
 }
+
+// A scoped run of `:innermost(:rules(labels))`. If it finishes, and both functions depend only on
+// their arguments, then every label declines every open subtree in that subtree's scope.
+pub fn normalize_scoped<Tree: Owned, Head: Owned, Label: Owned + Copy, Scope: Owned, E>(
+  shape: Shape<Tree, Head>,
+  take tree: Tree,
+  labels: [Label],
+  budget: Budget,
+  take scope: Scope,
+  place_of: fn(Scope, Head, [Tree]) -> Place<Scope> fails E,
+  apply: fn(Label, Tree, Scope) -> Tree? fails E,
+) -> ScopedOutcome<Tree, Head, Label, Scope> fails E {
+  machine = Machine.new(shape, tree, programs.normalizer(labels))
+  scoped_runs.spend(machine, Scopes { root: scope }, budget, place_of, apply)
+}
