@@ -1,6 +1,6 @@
 // Runs every call on a million nodes, outside the tests' simulation. Work that was quadratic in a
 // tree's depth or width would take hours.
-import rewrite { Children, Outcome, Shape, Strategy }
+import rewrite { Children, Outcome, Place, ScopedOutcome, Shape, Strategy }
 
 const million = 1_000_000
 
@@ -128,6 +128,71 @@ fn failures_at_the_bottom() -> Int {
   failures
 }
 
+// Replaces a leaf by the number in its scope.
+fn number_leaf(_label: Text, node: Node, scope: Int) -> Node? {
+  if node.children.is_empty() { Node { value: scope, children: [] } } else { none }
+}
+
+const number_leaves: Strategy<Text> = :bottom_up(:rule("number"))
+
+fn one_deeper(depth: Int, _value: Int, _left: [Node]) -> Place<Int> { :open(depth + 1) }
+
+fn finished_tree<Scope: Owned>(
+  take outcome: ScopedOutcome<Node, Int, Text, Scope>,
+  steps: Int,
+) -> Node {
+  :finished(tree, taken) = take outcome else panic("the run should have finished")
+  if taken != steps { panic("the run took the wrong number of steps") }
+  tree
+}
+
+// A million nodes above one leaf. Every value is 0.
+fn zero_chain() -> Node {
+  rewrite.unfold(node_shape, million, million + 1, n => if n == 0 { (0, []) } else { (0, [n - 1]) })
+}
+
+fn depth_of_the_leaf() -> Int {
+  outcome =
+    rewrite.run_scoped(node_shape, zero_chain(), number_leaves, 100, 0, one_deeper, number_leaf)
+  total(finished_tree(outcome, 1))
+}
+
+fn leaves_numbered_in_order() -> Int {
+  outcome = rewrite.run_scoped(
+    node_shape,
+    wide_tree(),
+    number_leaves,
+    million,
+    0,
+    (_, _, left) => :open(Int(left.size)),
+    number_leaf,
+  )
+  leaves = finished_tree(outcome, million).children
+  List.filled_by(leaves.size, at => Int(leaves[at].value == at)).sum()
+}
+
+fn total_with_closed_leaves() -> Int {
+  outcome = rewrite.run_scoped(
+    node_shape,
+    wide_tree(),
+    number_leaves,
+    0,
+    0,
+    (_, _, _) => :closed,
+    number_leaf,
+  )
+  total(finished_tree(outcome, 0))
+}
+
+// The spine ends in a leaf at depth one million, and has one beside it at each depth from 1 to
+// that.
+fn depths_a_step_at_a_time() -> Int {
+  var outcome =
+    rewrite.run_scoped(node_shape, deep_tree(), number_leaves, 0, 0, one_deeper, number_leaf)
+  while outcome is :exhausted(paused) { outcome = paused.resume(1, one_deeper, number_leaf) }
+  total(finished_tree(outcome, million + 1)) - million
+}
+
 fn check<E>(title: Str, expected: Int, work: fn() -> Int fails E) fails E {
   start = Clock.monotonic()
   answer = work()
@@ -160,4 +225,9 @@ fn main() {
   check("failures at the bottom", 3, failures_at_the_bottom)
   check("a deep strategy", 2, total_by_a_deep_strategy)
   check("shared subtrees", million / 2, steps_to_drop_odd_links)
+
+  check("scoped, deep", million, depth_of_the_leaf)
+  check("scoped, wide", million, leaves_numbered_in_order)
+  check("a million closed children", million + 1, total_with_closed_leaves)
+  check("a million scoped resumes", million + million * (million + 1) / 2, depths_a_step_at_a_time)
 }

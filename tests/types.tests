@@ -1,6 +1,6 @@
 // Each call is tried on types that can do as little as it allows. If one asks more of a type than
 // it needs, such as that it can be copied or holds no borrow, these stop compiling.
-import rewrite { Children, Shape }
+import rewrite { Children, Place, Shape }
 import ./terms { Symbol, Term, child_terms, show, term_shape }
 
 // A tree that borrows from another, as a parser's often does from its source.
@@ -78,4 +78,53 @@ test "a tree that can't be copied is grown, rewritten, paused, resumed and folde
   last = rewrite.normalize(token_shape, again.tree(), [Symbol.b], 1, replace_leaf)
   :finished(rewritten, _) = take last else panic("one leaf was left")
   expect show(from_tokens(rewritten)) == "a(dc(d)d)"
+}
+
+// This could read no left sibling, and keep no scope, if either had to be copied.
+fn token_on_the_left(scope: Token, _head: Token, left: [TokenTree]) -> Place<Token> {
+  :open(Token { symbol: left.last()?.token.symbol else scope.symbol })
+}
+
+fn replace_leaf_in(symbol: Symbol, tree: TokenTree, scope: Token) -> TokenTree? {
+  if scope.symbol == :a { replace_leaf(symbol, tree) } else { none }
+}
+
+test "a scoped run is paused and resumed with a tree and a scope that can't be copied" {
+  first = rewrite.run_scoped(
+    token_shape,
+    to_tokens(terms.parse("c(bbabab)")),
+    :top_down(:rule(Symbol.b)),
+    0,
+    Token { symbol: :a },
+    token_on_the_left,
+    replace_leaf_in,
+  )
+  :exhausted(paused) = take first else panic("the first leaf needs a step")
+  :exhausted(again) =
+    take paused.resume(2, token_on_the_left, replace_leaf_in) else panic("two steps aren't enough")
+  last = rewrite.normalize_scoped(
+    token_shape,
+    again.tree(),
+    [Symbol.b],
+    1,
+    Token { symbol: :a },
+    token_on_the_left,
+    replace_leaf_in,
+  )
+  :finished(rewritten, _) = take last else panic("one leaf was left")
+  expect show(from_tokens(rewritten)) == "c(dbadad)"
+}
+
+test "a scope that's none doesn't close its child" {
+  start: Symbol? = Symbol.c
+  outcome = rewrite.run_scoped(
+    term_shape,
+    terms.parse("a(a)"),
+    :top_down(:rule(Symbol.b)),
+    9,
+    start,
+    (_, _, _) => :open(none),
+    (symbol, term, scope) => Term { ..term, symbol: scope else symbol },
+  )
+  expect outcome is :finished(tree, 2) and show(tree) == "c(b)"
 }
