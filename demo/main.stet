@@ -1,7 +1,7 @@
 // A program that uses the package on two types of its own.
 import rewrite
 import ./expressions { Expr, Rule, expr_shape, show }
-import ./markup { Node, node_shape }
+import ./markup { NoScope, Node, node_shape }
 
 fn simplify() {
   expr = Expr.multiply(:add(:variable("x"), :number(0)), :add(:number(3), :number(-2)))
@@ -35,9 +35,28 @@ fn tidy_markup() {
   }
 }
 
+fn squeeze_spaces() {
+  page = Node.element("p", [:text("a  b"), :element("pre", [:text("c  d")]), :text("e  f")])
+  Console.print("Squeezing {markup.show(page)}")
+  outcome = rewrite.normalize_scoped(
+    node_shape,
+    page,
+    ["squeeze"],
+    100,
+    NoScope {},
+    markup.close_preformatted,
+    (_, node, _) => markup.squeeze(node),
+  )
+  match outcome {
+    :finished(squeezed, _) => Console.print("  gives {markup.show(squeezed)}")
+    :exhausted(paused) => Console.print("  only got as far as {markup.show(paused.tree())}")
+  }
+}
+
 fn main() {
   Console.print("Unfolding x to the 5th gives {show(expressions.power("x", 5))}")
   simplify()
   watch_a_loop()
   tidy_markup()
+  squeeze_spaces()
 }

@@ -14,5 +14,7 @@ test "the demo simplifies expressions and tidies markup" {
     "  step 2: (x + y)",
     `Tidying p[strong[b["Sale"] em[b[]]] "ends today"]`,
     `  gives p[strong["Sale"] "ends today"]`,
+    `Squeezing p["a  b" pre["c  d"] "e  f"]`,
+    `  gives p["a b" pre["c  d"] "e f"]`,
   ]
 }

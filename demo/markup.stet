@@ -1,5 +1,5 @@
 // A publishing tool's use of the package: tidying nested markup.
-import rewrite { Children, Shape, Strategy }
+import rewrite { Children, Place, Shape, Strategy }
 
 pub type Node = text(Text) | element(Text, List<Node>)
 pub type NodeHead = text(Text) | tag(Text)
@@ -37,6 +37,26 @@ pub fn apply(cleanup: Cleanup, node: Node) -> Node? {
 }
 
 fn is_empty(node: Node) -> Bool { node is :element(_, []) }
+
+// Turns each run of spaces in a text into one space.
+pub fn squeeze(node: Node) -> Node? {
+  :text(text) = node else return none
+  if not text.contains("  ") { return none }
+
+  var squeezed = ""
+  for letter in text.chars {
+    if letter != ' ' or not squeezed.ends_with(" ") { squeezed.push_char(letter) }
+  }
+
+  :text(squeezed)
+}
+
+// A run that only closes children has nothing to keep in its scope.
+pub data NoScope {}
+
+pub fn close_preformatted(_scope: NoScope, parent: NodeHead, _left: [Node]) -> Place<NoScope> {
+  if parent == :tag("pre") { :closed } else { :open(NoScope {}) }
+}
 
 // Writes an outline such as p[em["Hello"]].
 pub fn show(take node: Node) -> Text {
