@@ -1,10 +1,15 @@
-// A compiler's use of the package: simplifying arithmetic.
-import rewrite { Children, Shape }
+// A compiler's use of the package: simplifying arithmetic, and replacing names by their values.
+import rewrite { Children, Place, Shape }
 
-pub type Expr = number(Int) | variable(Text) | add(Expr, Expr) | multiply(Expr, Expr)
+pub type Expr =
+  | number(Int)
+  | variable(Text)
+  | add(Expr, Expr)
+  | multiply(Expr, Expr)
+  | let(Text, Expr, Expr)  // A name, its value, and the body where it has that value.
 
 // An Expr without its children.
-pub type Operator = number(Int) | variable(Text) | add | multiply
+pub type Operator = number(Int) | variable(Text) | add | multiply | let(Text)
 
 pub const expr_shape = Shape<Expr, Operator> { split, rebuild }
 
@@ -14,6 +19,7 @@ fn split(take expr: Expr) -> (Operator, List<Expr>) {
     :variable(name) => (:variable(name), [])
     :add(a, b) => (:add, [a, b])
     :multiply(a, b) => (:multiply, [a, b])
+    :let(name, value, body) => (:let(name), [value, body])
   }
 }
 
@@ -23,6 +29,7 @@ fn rebuild(take operator: Operator, edit children: Children<Expr>) -> Expr {
     :variable(name) => :variable(name)
     :add => :add(children.next(), children.next())
     :multiply => :multiply(children.next(), children.next())
+    :let(name) => :let(name, children.next(), children.next())
   }
 }
 
@@ -43,12 +50,36 @@ pub fn apply(rule: Rule, expr: Expr) -> Expr? {
   }
 }
 
+// The names that are known to be numbers.
+pub type Known = Map<Text, Int>
+
+// In a let's body, its name hides any outer one, even if its own value isn't known.
+pub fn bind(known: Known, parent: Operator, left: [Expr]) -> Place<Known> {
+  var inner = copy known
+  if parent is :let(name) and left.first() is some(value) {
+    if value is :number(n) { inner[name] = n } else { _ = inner.swap_remove(name) }
+  }
+
+  :open(inner)
+}
+
+pub type Evaluation = inline | add
+
+pub fn evaluate(label: Evaluation, expr: Expr, known: Known) -> Expr? {
+  match label {
+    :inline if expr is :variable(name) => :number(try known.get(name))
+    :add if expr is :add(:number(a), :number(b)) => :number(try a.checked_add(b))
+    else => none
+  }
+}
+
 pub fn show(take expr: Expr) -> Text {
   rewrite.fold<Expr, Operator, Text>(expr_shape, expr, (operator, operands) => match operator {
     :number(n) => "{n}"
     :variable(name) => name
     :add => "({operands.join(" + ")})"
     :multiply => "({operands.join(" * ")})"
+    :let(name) => "(let {name} = {operands.join(" in ")})"
   })
 }
 

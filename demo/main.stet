@@ -1,6 +1,6 @@
 // A program that uses the package on two types of its own.
 import rewrite
-import ./expressions { Expr, Rule, expr_shape, show }
+import ./expressions { Evaluation, Expr, Known, Rule, expr_shape, show }
 import ./markup { NoScope, Node, node_shape }
 
 fn simplify() {
@@ -19,6 +19,25 @@ fn watch_a_loop() {
   while outcome is :exhausted(paused) and paused.steps() < 3 {
     Console.print("  step {paused.steps()}: {show((copy paused).tree())}")
     outcome = paused.resume(1, expressions.apply)
+  }
+}
+
+fn inline_names() {
+  inner = Expr.let("x", :add(:variable("x"), :variable("y")), :variable("x"))
+  expr = Expr.let("x", :add(:number(1), :number(2)), :add(:variable("x"), inner))
+  Console.print("Inlining {show(expr)}")
+  outcome = rewrite.normalize_scoped(
+    expr_shape,
+    expr,
+    [Evaluation.inline, :add],
+    100,
+    Known(),
+    expressions.bind,
+    expressions.evaluate,
+  )
+  match outcome {
+    :finished(inlined, steps) => Console.print("  gives {show(inlined)} in {steps} steps")
+    :exhausted(paused) => Console.print("  only got as far as {show(paused.tree())}")
   }
 }
 
@@ -57,6 +76,7 @@ fn main() {
   Console.print("Unfolding x to the 5th gives {show(expressions.power("x", 5))}")
   simplify()
   watch_a_loop()
+  inline_names()
   tidy_markup()
   squeeze_spaces()
 }

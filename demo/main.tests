@@ -12,6 +12,8 @@ test "the demo simplifies expressions and tidies markup" {
     "  step 0: (x + y)",
     "  step 1: (y + x)",
     "  step 2: (x + y)",
+    "Inlining (let x = (1 + 2) in (x + (let x = (x + y) in x)))",
+    "  gives (let x = 3 in (3 + (let x = (3 + y) in x))) in 3 steps",
     `Tidying p[strong[b["Sale"] em[b[]]] "ends today"]`,
     `  gives p[strong["Sale"] "ends today"]`,
     `Squeezing p["a  b" pre["c  d"] "e  f"]`,

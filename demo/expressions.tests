@@ -1,0 +1,84 @@
+import rewrite { Budget, ScopedOutcome, Strategy }
+
+type Inlining = ScopedOutcome<Expr, Operator, Evaluation, Known>
+type Call = bind(Known, Operator, List<Expr>) | evaluate(Evaluation, Expr, Known)
+
+// Two closures can't edit one list, so a port keeps the order of their calls.
+port Calls {
+  record(take call: Call)
+}
+
+type CallList { made: List<Call> = [] }
+
+CallList is Calls {
+  fn record(edit self, take call: Call) { @made.push(call) }
+}
+
+with Calls = CallList {}
+
+fn recorded_bind(known: Known, parent: Operator, left: [Expr]) -> Place<Known> {
+  Calls.record(:bind(known, parent, left))
+  bind(known, parent, left)
+}
+
+fn recorded_evaluate(label: Evaluation, expr: Expr, known: Known) -> Expr? {
+  Calls.record(:evaluate(label, expr, known))
+  evaluate(label, expr, known)
+}
+
+fn summary(take outcome: Inlining) -> Text {
+  match take outcome {
+    :finished(expr, steps) => "finished at {show(expr)} after {steps}"
+    :exhausted(paused) => "exhausted at {show(paused.tree())} after {paused.steps()}"
+  }
+}
+
+// Normalises let x = 1 + 2 in x + (let x = x + y in x).
+fn inline_hidden_name(budget: Budget) -> Inlining {
+  inner = Expr.let("x", :add(:variable("x"), :variable("y")), :variable("x"))
+  expr = Expr.let("x", :add(:number(1), :number(2)), :add(:variable("x"), inner))
+  rewrite.normalize_scoped(
+    expr_shape,
+    expr,
+    [Evaluation.inline, :add],
+    budget,
+    Known(),
+    recorded_bind,
+    recorded_evaluate,
+  )
+}
+
+fn one_more_step(take outcome: Inlining) -> Inlining {
+  :exhausted(paused) = take outcome else panic("the run should have been exhausted")
+  paused.resume(1, recorded_bind, recorded_evaluate)
+}
+
+const inlined = "finished at (let x = 3 in (3 + (let x = (3 + y) in x))) after 3"
+
+test "an inner binding hides a name in its body, but not in its value" {
+  expect summary(inline_hidden_name(100)) == inlined
+  expect Calls.made.count(call => call is :bind(_, _, _)) == 10
+}
+
+test "a step at a time, that run makes the same calls in the same order" {
+  _ = inline_hidden_name(100)
+  at_once = copy Calls.made
+
+  first = inline_hidden_name(1)
+  expect summary(first) == "exhausted at (let x = 3 in (x + (let x = (x + y) in x))) after 1"
+  second = one_more_step(first)
+  expect summary(second) == "exhausted at (let x = 3 in (3 + (let x = (x + y) in x))) after 2"
+  expect summary(one_more_step(second)) == inlined
+  expect Calls.made[at_once.size..] == at_once
+}
+
+fn evaluated(expr: Expr, strategy: Strategy<Evaluation>) -> Text {
+  summary(rewrite.run_scoped(expr_shape, expr, strategy, 100, Known(), bind, evaluate))
+}
+
+test "a value that isn't a number yet is only inlined by a later traversal" {
+  expr = Expr.let("x", :add(:add(:number(1), :number(2)), :number(3)), :variable("x"))
+  traversal = Strategy<Evaluation>.top_down(:rules([:inline, :add]))
+  expect evaluated(expr, traversal) == "finished at (let x = (3 + 3) in x) after 1"
+  expect evaluated(expr, :repeat(traversal)) == "finished at (let x = 6 in 6) after 3"
+}
