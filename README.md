@@ -54,7 +54,7 @@ fn main() {
   }
 }
 ```
-demo/main.stet is a longer program, which also unfolds, resumes a run and tidies markup.
+demo/main.stet is a longer program, which also unfolds, resumes a run, tidies markup and uses scopes.
 
 | Call | What it does |
 |-|-|
@@ -63,14 +63,15 @@ demo/main.stet is a longer program, which also unfolds, resumes a run and tidies
 | `unfold(shape, seed, max_nodes, grow)` | Grows a tree, where `grow` turns a seed into a head and more seeds. It fails with `TooManyNodes` if the tree would have more than `max_nodes`. |
 | `run(shape, tree, strategy, budget, apply)` | Rewrites by a strategy, and returns `:finished(tree, steps)` or `:exhausted(paused)`. |
 | `normalize(shape, tree, labels, budget, apply)` | Rewrites until no rule applies anywhere. It's a run of `:innermost(:rules(labels))`. |
+| `run_scoped`, `normalize_scoped` | The same two, with rules that know where they are, and subtrees that are left alone. See Scopes, below. |
 | `paused.tree()`, `paused.steps()` | The whole tree as it stands, and the steps taken so far. |
 | `paused.resume(budget, apply)` | Carries on from exactly where the run stopped. Steps are counted from the run's start. |
 
-If `combine`, `grow` or `apply` fails, the call stops and passes that failure on, and returns no tree.
+If `combine`, `grow`, `apply` or a scope function fails, the call stops and passes that failure on, and returns no tree.
 
 Resume with the same rules. A paused run already holds its next replacement, and won't go back over subtrees that it has finished. To change the rules, start a new run on `paused.tree()`.
 
-A tree that holds a borrow, such as a `Str`, can't have a `Shape`. `fold_borrowed` can fold one, and can convert it to a tree that owns its data and back again.
+A tree that holds a borrow, such as a `Str`, can't have a `Shape`. `fold_borrowed` can fold one, and can convert it to a tree that owns its data and back again, which is the only way to rewrite it.
 
 `split` and `rebuild` have to undo each other, so `rebuild` mustn't simplify or reorder anything. It's a panic if `rebuild` takes more children than there are, or leaves some.
 
@@ -90,6 +91,39 @@ A strategy never fails. It makes some rewrites or none, and a rewrite is never u
 
 They nest, as in `:sequence([:top_down(:rule(:rename)), :innermost(:rules([:merge, :drop]))])`.
 
+## Scopes
+A scoped run gives each rule its subtree's scope, which can be of any type that owns its data. You supply the root's scope, and a scope function, which works out each child's or closes that child. With the types above, and `Place` imported too, this sets x to 1 except in what's added to a variable called y:
+
+```stet
+// It's given the parent's scope, the parent's head, and the children to the left of this one.
+fn place_of(values: Map<Text, Int>, _parent: Operator, left: [Expr]) -> Place<Map<Text, Int>> {
+  if left.last() is some(:variable("y")) { :closed } else { :open(values) }
+}
+
+fn look_up(_label: Text, expr: Expr, values: Map<Text, Int>) -> Expr? {
+  if expr is :variable(name) { :number(try values.get(name)) } else { none }
+}
+
+fn main() {
+  expr = Expr.add(:variable("x"), :add(:variable("y"), :variable("x")))
+  values = Map<Text, Int>.of_pairs([("x", 1)])
+  outcome = rewrite.normalize_scoped(shape, expr, ["look up"], 100, values, place_of, look_up)
+  if outcome is :finished(known, _) { Console.print(show(known)) }  // (1 + (y + x))
+}
+```
+demo/markup.stet keeps a run out of preformatted text, and in demo/expressions.stet an inner binding hides a name.
+
+| Call | What it does |
+|-|-|
+| `run_scoped(shape, tree, strategy, budget, scope, place_of, apply)` | Rewrites by a strategy, as `run` does. It returns a `ScopedOutcome`, which has the same two cases. |
+| `normalize_scoped(shape, tree, labels, budget, scope, place_of, apply)` | Rewrites until no rule applies to any open subtree in its scope. |
+| `paused.resume(budget, place_of, apply)` | Carries on, and repeats no call. A scoped pause has `tree()` and `steps()` too. |
+
+- **The scope function is called once each time that a traversal comes to a child,** just before the child is visited or passed over, and at no other time. The left siblings are as they stand now, with their rewrites made, and include closed ones. They're borrowed, not copied.
+- **Every traversal passes over a closed child,** which stays in its place and costs no step. No rule is offered it or anything inside it, and the scope function isn't asked about anything inside it. The root is never closed. A rule on an ancestor still sees its whole subtree, and may change, move or drop closed parts.
+- **Scopes and closing belong to places.** A replacement has the scope of the place where it's put. A subtree that's moved, or whose ancestor or left sibling changes, gets a fresh answer the next time that a traversal comes to it. That doesn't send a strategy back, so a `:bottom_up` that opens a node's children by renaming it doesn't then visit them.
+- **Resume with the same scope function.** A paused run keeps the scopes from the root down to where it stopped.
+
 ## Budgets and costs
 **A step is one rewrite,** even one that returns the same tree. A rule that declines costs nothing. A run is exhausted only when a rule has applied and there's no step left for it, so a budget of 0 asks whether there's anything to do. A negative budget is a panic.
 
@@ -100,6 +134,7 @@ The package moves subtrees and never copies them, so a fold, an unfold or one tr
 - `:innermost` and `normalize` traverse each replacement again, which is quadratic if most rewrites keep most of a deep tree. With the example's types, 10,000 such rewrites in a tree that's 20,000 deep take 9 s. `:repeat(:bottom_up(s))` also ends only where `s` rewrites nothing, and is faster if a few passes are enough.
 - A traversal inside another runs again on every subtree. Two are quadratic in the tree's depth, and more are worse: 14 nested traversals of a tree that's 14 deep take 4 s. To run one after another, use `:sequence`.
 - A subtree that's shared through `Frozen` is visited once for each place that has it, and a traversal rebuilds each separately, even if it rewrites nothing. So 24 nodes that each hold the one below twice take 2 s and 1 GB.
+- A scope function runs for every child, and a run keeps one scope for each level above the node that it's visiting. One that returns its parent's scope copies it, so hold a large scope as a `Frozen` value. One that reads all the left siblings is quadratic in a node's width.
 - A list pattern copies what it matches. If a fold's answers are large, move them out with `answers.remove(0)`.
 
 Stet's own `==`, hashing and printing of a recursive value do use the call stack, so on a very deep tree use a fold instead.
@@ -120,6 +155,7 @@ The proofs, in internals/proofs/, are about one tree type, which has an Int and 
 - That depth doesn't overflow the stack, on trees and strategies that are 200,000 to a million deep. That includes a closure that fails at the bottom, and copying or dropping a paused run.
 - That `fold`, `unfold` and a single traversal take linear time.
 - Which calls of `combine`, `grow` and `apply` are made, and in what order, even across resumes. A run's are compared with a second plain interpreter. `grow` is never called once the tree is known to be too large.
+- Scoped runs, which are compared with a plain interpreter that walks down from the root for every scope.
 - Closures that fail, resuming with another `apply`, and other tree types.
 
 That `rebuild` takes exactly its children is checked on every call. Nothing checks that it undoes `split`, and one that doesn't changes the tree without a step.
