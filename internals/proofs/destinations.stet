@@ -1,12 +1,14 @@
 // Defines where a machine will end up, and proves that running its next op doesn't change that.
+import ../programs { finish }
 import ./compilation { IntOp }
 import ./meanings { Context, State, with_child }
 import ./moves { TermProgress, is_progress, is_runnable, is_visiting, outer_frames }
 import ./op_meanings { run_children, run_op }
+import ./settings { rules_of, setting_at }
 import ./terms { Term }
 import ./whole_trees { TermFrame, TermMachine, around, children_of, machine_tree, whole_tree }
 
-// Where a machine ends up if its whole run has this context's budget.
+// Where a machine ends up if its whole run has this context, which is the root's.
 pub spec fn destination(context: Context, machine: TermMachine) -> State {
   go_on(context, machine, State { tree: machine.focus, steps: machine.steps })
 }
@@ -23,13 +25,19 @@ pub spec fn destination_after(context: Context, machine: TermMachine, replacemen
 }
 
 spec fn go_on(context: Context, machine: TermMachine, state: State) -> State {
-  unwind(context, machine.ops, machine.frames, run_op(context, machine.ops, machine.next, state))
+  after = run_op(context_at(context, machine.frames), machine.ops, machine.next, state)
+  unwind(context, machine.ops, machine.frames, after)
+}
+
+spec fn context_at(context: Context, frames: [TermFrame]) -> Context {
+  Context { ..context, setting: setting_at(context.setting, frames) }
 }
 
 // Does what each frame has left to do, starting with the innermost.
 spec fn unwind(context: Context, ops: [IntOp], frames: [TermFrame], state: State) -> State {
   frame = frames.last() else return state
-  unwind(context, ops, frames[..frames.size - 1], finish_frame(context, ops, frame, state))
+  outer = frames[..frames.size - 1]
+  unwind(context, ops, outer, finish_frame(context_at(context, outer), ops, frame, state))
 }
 
 spec fn finish_frame(context: Context, ops: [IntOp], frame: TermFrame, state: State) -> State {
@@ -62,12 +70,20 @@ pub proof fn progress_keeps_destination(
   machine: TermMachine,
   progress: TermProgress,
 ) {
-  require is_runnable(machine), is_progress(context.table, machine, progress)
+  spec setting = setting_at(context.setting, machine.frames)
+
+  require is_runnable(machine), is_progress(rules_of(setting), machine, progress)
+  require setting is not :closed or machine.next == finish
+
   claim keeps_destination(context, machine, progress)
 
   // The one hard case is moving on from a finished child, which has to be put back in its parent.
   op = machine.ops[machine.next]
   if progress is :moved(next) {
+    if op is :children(id) {
+      visit_destination(context, next, machine.frames, machine.focus, id, 0)
+    }
+
     if op is :finish and machine.frames.last() is some(:parent(parent)) {
       node = around(parent, machine.focus)
       visit_destination(
@@ -92,13 +108,23 @@ proof fn visit_destination(
 ) {
   require is_runnable(machine), is_visiting(machine, frames, node, op, at)
   claim destination(context, machine)
-    == unwind(context, machine.ops, frames, run_children(context, machine.ops, op, at, State {
-      tree: node,
-      steps: machine.steps,
-    }))
+    == unwind(
+      context,
+      machine.ops,
+      frames,
+      run_children(context_at(context, frames), machine.ops, op, at, State {
+        tree: node,
+        steps: machine.steps,
+      }),
+    )
 
   if at < node.children.size and machine.frames.last() is some(:parent(parent)) {
-    after = run_op(context, machine.ops, op, State { tree: machine.focus, steps: machine.steps })
+    prove node.children[..at] == parent.visited
+    after = run_op(context_at(context, machine.frames), machine.ops, op, State {
+      tree: machine.focus,
+      steps: machine.steps,
+    })
+
     prove node.children.with_item_at(at, after.tree) == children_of(parent, after.tree)
   }
 }
@@ -122,11 +148,12 @@ proof fn unwind_exhausted(context: Context, ops: [IntOp], frames: [TermFrame], s
     == State { ..state, tree: whole_tree(frames, state.tree) }
 
   if frames.last() is some(frame) {
+    outer = frames[..frames.size - 1]
     unwind_exhausted(
       context,
       ops,
-      frames[..frames.size - 1],
-      finish_frame(context, ops, frame, state),
+      outer,
+      finish_frame(context_at(context, outer), ops, frame, state),
     )
   }
 }

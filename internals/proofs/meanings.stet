@@ -1,11 +1,18 @@
 // Defines what each strategy does, by plain recursion. This is README.md's table of strategies, and
 // it shares no code with the library.
+import ./settings { Setting, child_setting, rules_of }
 import ./strategies { IntStrategy, size_of }
 import ./terms { Term, node_count }
 import ./whole_trees { RuleTable, apply }
 
-// What stays the same throughout a run.
-pub spec data Context { table: RuleTable, budget: Int }
+// What stays the same while a strategy runs on one subtree.
+pub spec data Context { setting: Setting, budget: Int }
+
+pub spec fn child_context(context: Context, term: Term, at: Int) -> Context {
+  require 0 <= at < term.children.size
+
+  Context { ..context, setting: child_setting(context.setting, term, at) }
+}
 
 // A subtree, and how far the run has got. Once that's exhausted, nothing changes any more.
 pub spec data State { tree: Term, steps: Int = 0, is_exhausted: Bool = false }
@@ -19,6 +26,7 @@ pub spec fn interpret(context: Context, strategy: IntStrategy, state: State) -> 
   )
   claim may_follow(context, state, result)
 
+  if context.setting is :closed { return state }
   match strategy {
     :rule(label) => try_rules(context, [label], state)
     :rules(labels) => try_rules(context, labels, state)
@@ -42,7 +50,7 @@ pub spec fn try_rules(context: Context, labels: [Int], state: State) -> State {
   claim may_follow(context, state, result)
 
   if state.is_exhausted { return state }
-  replacement = first_replacement(context.table, labels, state.tree) else return state
+  replacement = first_replacement(rules_of(context.setting), labels, state.tree) else return state
   if state.steps >= context.budget { return State { ..state, is_exhausted: true } }
   State { tree: replacement, steps: state.steps + 1 }
 }
@@ -82,7 +90,8 @@ pub spec fn each_child(context: Context, strategy: IntStrategy, from: Int, state
   claim may_follow(context, state, result)
 
   child = state.tree.children.get(from) else return state
-  after = interpret(context, strategy, State { ..state, tree: child })
+  inner = child_context(context, state.tree, from)
+  after = interpret(inner, strategy, State { ..state, tree: child })
   each_child(context, strategy, from + 1, State {
     ..after,
     tree: with_child(state.tree, from, after.tree),

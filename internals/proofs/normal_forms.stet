@@ -1,25 +1,29 @@
 // Proves that normalisation finishes only when no rule applies anywhere, even across resumes.
 import rewrite { Budget }
 import ./meanings {
-  Context, State, each_child, each_part, first_part, interpret, steps_left, with_child,
+  Context, State, child_context, each_child, each_part, first_part, interpret, steps_left,
+  with_child,
 }
 import ./outcomes {
   Total, exact_normalize, exact_resume, exact_run, is_outcome_of, is_pause_of, meaning,
 }
 import ./rewrites { TermOutcome, TermPaused }
+import ./settings { Setting, child_setting, rules_of }
 import ./strategies { IntStrategy, labels_of, size_of }
 import ./terms { Term, fits, node_count }
 import ./whole_trees { RuleTable, apply }
 
-// Whether every label declines every subtree.
-spec fn is_normal(table: RuleTable, labels: [Int], term: Term) -> Bool {
-  all_decline(table, labels, term)
-    and every child in term.children { is_normal(table, labels, child) }
+// Whether every label declines every open subtree, in its own setting.
+spec fn is_normal(setting: Setting, labels: [Int], term: Term) -> Bool {
+  setting is :closed
+    or (all_decline(setting, labels, term) and every at, child in term.children {
+      is_normal(child_setting(setting, term, at), labels, child)
+    })
 }
 
-spec fn all_decline(table: RuleTable, labels: [Int], term: Term) -> Bool {
+spec fn all_decline(setting: Setting, labels: [Int], term: Term) -> Bool {
   every label in labels {
-    if fits(label) { apply(table, label, term) is none }
+    if fits(label) { apply(rules_of(setting), label, term) is none }
   }
 }
 
@@ -39,13 +43,13 @@ pub fn annotated_normalize(
   budget: Budget,
 ) -> TermOutcome {
   claim same as rewrites.normalize
-  claim if result is :finished(tree, _) { is_normal(table, labels, tree) }
+  claim if result is :finished(tree, _) { is_normal(:plain(table), labels, tree) }
   claim if result is :exhausted(paused) {
-    is_pause_of(table, term, :innermost(:rules(labels)), paused)
+    is_pause_of(:plain(table), term, :innermost(:rules(labels)), paused)
   }
 
   outcome = exact_normalize(table, term, labels, budget)
-  proof ends_normal(table, term, :innermost(:rules(labels)), budget)
+  proof ends_normal(:plain(table), term, :innermost(:rules(labels)), budget)
   outcome
 }
 
@@ -57,10 +61,10 @@ pub fn normalizing_run(
 ) -> TermOutcome {
   proved require is_normalizing(strategy)
   claim same as rewrites.run
-  claim if result is :finished(tree, _) { is_normal(table, labels_of(strategy), tree) }
-  claim if result is :exhausted(paused) { is_pause_of(table, term, strategy, paused) }
+  claim if result is :finished(tree, _) { is_normal(:plain(table), labels_of(strategy), tree) }
+  claim if result is :exhausted(paused) { is_pause_of(:plain(table), term, strategy, paused) }
 
-  proof ends_normal(table, term, strategy, budget)
+  proof ends_normal(:plain(table), term, strategy, budget)
   exact_run(table, term, strategy, budget)
 }
 
@@ -71,22 +75,22 @@ pub fn normalizing_resume(
   origin: Term,
   strategy: IntStrategy,
 ) -> TermOutcome {
-  proved require is_normalizing(strategy), is_pause_of(table, origin, strategy, paused)
+  proved require is_normalizing(strategy), is_pause_of(:plain(table), origin, strategy, paused)
   claim same as rewrites.resume
-  claim if result is :finished(tree, _) { is_normal(table, labels_of(strategy), tree) }
-  claim if result is :exhausted(again) { is_pause_of(table, origin, strategy, again) }
+  claim if result is :finished(tree, _) { is_normal(:plain(table), labels_of(strategy), tree) }
+  claim if result is :exhausted(again) { is_pause_of(:plain(table), origin, strategy, again) }
 
-  proof ends_normal(table, origin, strategy, paused.machine.steps + budget)
+  proof ends_normal(:plain(table), origin, strategy, paused.machine.steps + budget)
   exact_resume(table, paused, budget, origin, strategy)
 }
 
-proof fn ends_normal(table: RuleTable, origin: Term, strategy: IntStrategy, budget: Int) {
+proof fn ends_normal(setting: Setting, origin: Term, strategy: IntStrategy, budget: Int) {
   require is_normalizing(strategy)
 
-  spec ending = meaning(table, origin, strategy, budget)
-  claim ending.is_exhausted or is_normal(table, labels_of(strategy), ending.tree)
+  spec ending = meaning(setting, origin, strategy, budget)
+  claim ending.is_exhausted or is_normal(setting, labels_of(strategy), ending.tree)
 
-  context = Context { table, budget }
+  context = Context { setting, budget }
   if strategy is :repeat(body) {
     repeat_ends_normal(context, body, State { tree: origin })
   } else {
@@ -100,7 +104,7 @@ proof fn repeat_ends_normal(context: Context, body: IntStrategy, state: State) {
   decreases steps_left(context, state)
 
   spec ending = interpret(context, :repeat(body), state)
-  claim ending.is_exhausted or is_normal(context.table, labels_of(body), ending.tree)
+  claim ending.is_exhausted or is_normal(context.setting, labels_of(body), ending.tree)
 
   after = interpret(context, body, state)
   if after.steps > state.steps {
@@ -115,7 +119,7 @@ proof fn innermost_ends_normal(context: Context, strategy: IntStrategy, state: S
   decreases (steps_left(context, state), node_count(state.tree), state.tree.children.size + 1)
 
   spec ending = interpret(context, strategy, state)
-  claim ending.is_exhausted or is_normal(context.table, labels_of(strategy), ending.tree)
+  claim ending.is_exhausted or is_normal(context.setting, labels_of(strategy), ending.tree)
 
   if strategy is :innermost(body) {
     below = each_child(context, strategy, 0, state)
@@ -132,19 +136,28 @@ proof fn innermost_ends_normal(context: Context, strategy: IntStrategy, state: S
 proof fn children_end_normal(context: Context, strategy: IntStrategy, from: Int, state: State) {
   require strategy is :innermost(_), 0 <= from <= state.tree.children.size
   require state.is_exhausted or every i in 0..from {
-    is_normal(context.table, labels_of(strategy), state.tree.children[i])
+    is_normal(
+      child_setting(context.setting, state.tree, i),
+      labels_of(strategy),
+      state.tree.children[i],
+    )
   }
 
   decreases (steps_left(context, state), node_count(state.tree), state.tree.children.size - from)
 
   spec ending = each_child(context, strategy, from, state)
-  claim ending.is_exhausted
-    or every child in ending.tree.children { is_normal(context.table, labels_of(strategy), child) }
+  claim ending.is_exhausted or every at, child in ending.tree.children {
+    is_normal(child_setting(context.setting, ending.tree, at), labels_of(strategy), child)
+  }
 
   if state.tree.children.get(from) is some(child) {
-    after = interpret(context, strategy, State { ..state, tree: child })
+    inner = child_context(context, state.tree, from)
+    after = interpret(inner, strategy, State { ..state, tree: child })
     tree = with_child(state.tree, from, after.tree)
-    innermost_ends_normal(context, strategy, State { ..state, tree: child })
+
+    // A change to this child leaves its own setting alone, and those of the children before it.
+    prove every i in 0..=from { tree.children[..i] == state.tree.children[..i] }
+    innermost_ends_normal(inner, strategy, State { ..state, tree: child })
     children_end_normal(context, strategy, from + 1, State { ..after, tree })
   }
 }
@@ -159,8 +172,8 @@ spec fn is_idle(before: State, after: State) -> Bool {
 proof fn idle_declines(context: Context, strategy: IntStrategy, state: State) {
   decreases (size_of(strategy), node_count(state.tree), state.tree.children.size + 1)
   claim if is_idle(state, interpret(context, strategy, state)) {
-    all_decline(context.table, labels_of(strategy), state.tree)
-      and if is_traversal(strategy) { is_normal(context.table, labels_of(strategy), state.tree) }
+    all_decline(context.setting, labels_of(strategy), state.tree)
+      and if is_traversal(strategy) { is_normal(context.setting, labels_of(strategy), state.tree) }
   }
 
   if strategy is :sequence(parts) | :choice(parts) { idle_parts_decline(context, parts, 0, state) }
@@ -176,7 +189,9 @@ proof fn idle_parts_decline(context: Context, parts: [IntStrategy], from: Int, s
   decreases (parts.sum(part => size_of(part)) + 1, 0, max(parts.size - from, 0))
   claim if is_idle(state, each_part(context, parts, from, state))
       or is_idle(state, first_part(context, parts, from, state)) {
-    every i in from..parts.size { all_decline(context.table, labels_of(parts[i]), state.tree) }
+    every i in from..parts.size {
+      all_decline(context.setting, labels_of(parts[i]), state.tree)
+    }
   }
 
   if parts.get(from) is some(part) {
@@ -198,11 +213,17 @@ proof fn idle_children_are_normal(
   decreases (size_of(strategy), node_count(state.tree), max(children.size - from, 0))
 
   claim if is_idle(state, each_child(context, strategy, from, state)) {
-    every i in from..children.size { is_normal(context.table, labels_of(strategy), children[i]) }
+    every i in from..children.size {
+      is_normal(child_setting(context.setting, state.tree, i), labels_of(strategy), children[i])
+    }
   }
 
   if children.get(from) is some(child) {
-    idle_declines(context, strategy, State { ..state, tree: child })
+    idle_declines(child_context(context, state.tree, from), strategy, State {
+      ..state,
+      tree: child,
+    })
+
     idle_children_are_normal(context, strategy, from + 1, state)
   }
 }

@@ -1,8 +1,8 @@
 // Defines what each op does, and proves that a compiled strategy's ops do what the strategy means.
 import ./compilation { IntOp, implements, implements_choice, implements_sequence, is_ordered }
 import ./meanings {
-  Context, State, each_child, each_part, first_part, interpret, may_follow, steps_left, try_rules,
-  with_child,
+  Context, State, child_context, each_child, each_part, first_part, interpret, may_follow,
+  steps_left, try_rules, with_child,
 }
 import ./strategies { IntStrategy, size_of }
 import ./terms { node_count }
@@ -11,6 +11,7 @@ pub spec fn run_op(context: Context, ops: [IntOp], id: Int, state: State) -> Sta
   decreases (steps_left(context, state), node_count(state.tree), 1, max(id, 0))
   claim may_follow(context, state, result)
 
+  if context.setting is :closed { return state }
   match ops.get(id) else :finish {
     :finish => state
     :rules(labels) => try_rules(context, labels, state)
@@ -42,7 +43,8 @@ pub spec fn run_children(
   claim may_follow(context, state, result)
 
   child = state.tree.children.get(from) else return state
-  after = run_op(context, ops, id, State { ..state, tree: child })
+  inner = child_context(context, state.tree, from)
+  after = run_op(inner, ops, id, State { ..state, tree: child })
   tree = with_child(state.tree, from, after.tree)
   run_children(context, ops, id, from + 1, State { ..after, tree })
 }
@@ -149,9 +151,10 @@ proof fn ops_follow_children(
   claim run_children(context, ops, id, from, state) == each_child(context, strategy, from, state)
 
   if state.tree.children.get(from) is some(child) {
-    after = interpret(context, strategy, State { ..state, tree: child })
+    inner = child_context(context, state.tree, from)
+    after = interpret(inner, strategy, State { ..state, tree: child })
     tree = with_child(state.tree, from, after.tree)
-    ops_follow_strategy(context, ops, id, strategy, State { ..state, tree: child })
+    ops_follow_strategy(inner, ops, id, strategy, State { ..state, tree: child })
     ops_follow_children(context, ops, id, strategy, from + 1, State { ..after, tree })
   }
 }

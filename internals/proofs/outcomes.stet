@@ -11,14 +11,15 @@ import ./meanings { Context, State, interpret }
 import ./moves { is_runnable }
 import ./op_meanings { ops_follow_strategy }
 import ./rewrites { TermOutcome, TermPaused }
+import ./settings { Setting }
 import ./strategies { IntStrategy }
 import ./terms { Term, add_to_count, term_shape }
 import ./whole_trees { RuleTable, TermMachine, machine_tree }
 import ./work { a_move_is_work_done, work_left }
 
 // How the plain interpreter ends, given this budget all at once.
-pub spec fn meaning(table: RuleTable, origin: Term, strategy: IntStrategy, budget: Int) -> State {
-  interpret(Context { table, budget }, strategy, State { tree: origin })
+pub spec fn meaning(setting: Setting, origin: Term, strategy: IntStrategy, budget: Int) -> State {
+  interpret(Context { setting, budget }, strategy, State { tree: origin })
 }
 
 // All that a user can see of an outcome.
@@ -36,7 +37,7 @@ pub spec data Total { budget: Int }
 
 // Whether an outcome leads to the interpreter's ending, whatever more budget it's given.
 pub spec fn is_outcome_of(
-  table: RuleTable,
+  setting: Setting,
   origin: Term,
   strategy: IntStrategy,
   outcome: TermOutcome,
@@ -44,37 +45,40 @@ pub spec fn is_outcome_of(
   match outcome {
     :finished(tree, steps) => every total: Total {
       if total.budget >= steps {
-        meaning(table, origin, strategy, total.budget) == State { tree, steps }
+        meaning(setting, origin, strategy, total.budget) == State { tree, steps }
       }
     }
-    :exhausted(paused) => is_pause_of(table, origin, strategy, paused)
+    :exhausted(paused) => is_pause_of(setting, origin, strategy, paused)
   }
 }
 
 pub spec fn is_pause_of(
-  table: RuleTable,
+  setting: Setting,
   origin: Term,
   strategy: IntStrategy,
   paused: TermPaused,
 ) -> Bool {
   is_runnable(paused.machine) and every total: Total {
     if total.budget >= paused.machine.steps {
-      destination_after(Context { table, budget: total.budget }, paused.machine, paused.replacement)
-        == meaning(table, origin, strategy, total.budget)
+      destination_after(
+        Context { setting, budget: total.budget },
+        paused.machine,
+        paused.replacement,
+      ) == meaning(setting, origin, strategy, total.budget)
     }
   }
 }
 
 spec fn is_on_course(
-  table: RuleTable,
+  setting: Setting,
   origin: Term,
   strategy: IntStrategy,
   machine: TermMachine,
 ) -> Bool {
   is_runnable(machine) and every total: Total {
     if total.budget >= machine.steps {
-      destination(Context { table, budget: total.budget }, machine)
-        == meaning(table, origin, strategy, total.budget)
+      destination(Context { setting, budget: total.budget }, machine)
+        == meaning(setting, origin, strategy, total.budget)
     }
   }
 }
@@ -90,8 +94,8 @@ pub fn exact_run(
   claim same as rewrites.run
   claim terminates
   claim never panics except [Machine.rewrite, add_to_count, "deep values"]
-  claim ending_of(result) == meaning(table, term, strategy, budget)
-  claim is_outcome_of(table, term, strategy, result)
+  claim ending_of(result) == meaning(:plain(table), term, strategy, budget)
+  claim is_outcome_of(:plain(table), term, strategy, result)
 
   exact_spend(
     table,
@@ -106,8 +110,8 @@ pub fn exact_normalize(table: RuleTable, term: Term, labels: [Int], budget: Budg
   claim same as rewrites.normalize
   claim terminates
   claim never panics except [Machine.rewrite, "deep values"]
-  claim ending_of(result) == meaning(table, term, :innermost(:rules(labels)), budget)
-  claim is_outcome_of(table, term, :innermost(:rules(labels)), result)
+  claim ending_of(result) == meaning(:plain(table), term, :innermost(:rules(labels)), budget)
+  claim is_outcome_of(:plain(table), term, :innermost(:rules(labels)), result)
 
   strategy = IntStrategy.innermost(:rules(labels))
   exact_spend(
@@ -126,14 +130,14 @@ pub fn exact_resume(
   origin: Term,
   strategy: IntStrategy,
 ) -> TermOutcome {
-  proved require is_pause_of(table, origin, strategy, paused)
+  proved require is_pause_of(:plain(table), origin, strategy, paused)
   claim same as rewrites.resume
   claim terminates
   claim never panics except [Machine.rewrite, "deep values"]
-  claim ending_of(result) == meaning(table, origin, strategy, paused.machine.steps + budget)
-  claim is_outcome_of(table, origin, strategy, result)
+  claim ending_of(result) == meaning(:plain(table), origin, strategy, paused.machine.steps + budget)
+  claim is_outcome_of(:plain(table), origin, strategy, result)
 
-  proof pause_ending(table, origin, strategy, paused)
+  proof pause_ending(:plain(table), origin, strategy, paused)
   if budget == 0 { return :exhausted(paused) }
 
   var machine = take paused.machine
@@ -166,16 +170,16 @@ pub fn exact_run_in_slices(
   later: [Budget],
 ) -> TermOutcome {
   claim same as run_in_slices
-  claim ending_of(result) == meaning(table, term, strategy, first + later.sum())
+  claim ending_of(result) == meaning(:plain(table), term, strategy, first + later.sum())
 
   var outcome = exact_run(table, term, strategy, first)
   for at, budget in later {
     spec spent = first + later[..at].sum()
 
-    invariant is_outcome_of(table, term, strategy, outcome)
+    invariant is_outcome_of(:plain(table), term, strategy, outcome)
 
     // After each slice, the run is where one run with the budgets so far would be.
-    invariant ending_of(outcome) == meaning(table, term, strategy, spent)
+    invariant ending_of(outcome) == meaning(:plain(table), term, strategy, spent)
     invariant rewrites.keeps_to(outcome, spent)
 
     if outcome is :exhausted(paused) {
@@ -193,15 +197,15 @@ fn new_machine(
   strategy: IntStrategy,
 ) -> TermMachine {
   proved require is_compiled(program, strategy)
-  claim is_on_course(table, term, strategy, result) and result.steps == 0
+  claim is_on_course(:plain(table), term, strategy, result) and result.steps == 0
 
   machine = Machine.new(term_shape, term, program)
   prove every total: Total {
-    destination(Context { table, budget: total.budget }, machine)
-      == meaning(table, term, strategy, total.budget)
+    destination(Context { setting: :plain(table), budget: total.budget }, machine)
+      == meaning(:plain(table), term, strategy, total.budget)
   } by {
     ops_follow_strategy(
-      Context { table, budget: total.budget },
+      Context { setting: :plain(table), budget: total.budget },
       machine.ops,
       machine.next,
       strategy,
@@ -219,25 +223,33 @@ fn exact_spend(
   origin: Term,
   strategy: IntStrategy,
 ) -> TermOutcome {
-  proved require is_on_course(table, origin, strategy, start)
+  proved require is_on_course(:plain(table), origin, strategy, start)
   claim same as rewrites.spend
-  claim ending_of(result) == meaning(table, origin, strategy, start.steps + budget)
-  claim is_outcome_of(table, origin, strategy, result)
+  claim ending_of(result) == meaning(:plain(table), origin, strategy, start.steps + budget)
+  claim is_outcome_of(:plain(table), origin, strategy, result)
     and rewrites.keeps_to(result, start.steps + budget)
 
   spec limit = start.steps + budget
   var machine = start, left = budget
   loop {
-    invariant is_on_course(table, origin, strategy, machine)
+    invariant is_on_course(:plain(table), origin, strategy, machine)
     invariant left >= 0 and machine.steps + left == limit
     decreases (left, work_left(machine))
 
     spec before = machine
     progress = moves.advance(table, machine)
     prove every total: Total {
-      destinations.keeps_destination(Context { table, budget: total.budget }, before, progress)
+      destinations.keeps_destination(
+        Context { setting: :plain(table), budget: total.budget },
+        before,
+        progress,
+      )
     } by {
-      progress_keeps_destination(Context { table, budget: total.budget }, before, progress)
+      progress_keeps_destination(
+        Context { setting: :plain(table), budget: total.budget },
+        before,
+        progress,
+      )
     }
 
     match take progress {
@@ -249,7 +261,7 @@ fn exact_spend(
         machine = ready
         if left == 0 {
           paused = Paused { machine, replacement }
-          proof pause_ending(table, origin, strategy, paused)
+          proof pause_ending(:plain(table), origin, strategy, paused)
           return :exhausted(paused)
         }
 
@@ -261,10 +273,14 @@ fn exact_spend(
   }
 }
 
-proof fn pause_ending(table: RuleTable, origin: Term, strategy: IntStrategy, paused: TermPaused) {
-  require is_pause_of(table, origin, strategy, paused)
-  claim ending_of(:exhausted(paused)) == meaning(table, origin, strategy, paused.machine.steps)
+proof fn pause_ending(setting: Setting, origin: Term, strategy: IntStrategy, paused: TermPaused) {
+  require is_pause_of(setting, origin, strategy, paused)
+  claim ending_of(:exhausted(paused)) == meaning(setting, origin, strategy, paused.machine.steps)
 
   total = Total { budget: paused.machine.steps }
-  exhausted_destination(Context { table, budget: total.budget }, paused.machine, paused.replacement)
+  exhausted_destination(
+    Context { setting, budget: total.budget },
+    paused.machine,
+    paused.replacement,
+  )
 }

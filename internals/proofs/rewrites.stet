@@ -5,6 +5,7 @@ import ../machines { Machine }
 import ../programs
 import ../runs { Paused }
 import ./compilation { annotated_compile, uses_labels_of }
+import ./settings { Setting, child_setting, rules_of, setting_at }
 import ./strategies { IntStrategy, labels_of }
 import ./terms { Term, term_shape }
 import ./whole_trees {
@@ -16,28 +17,34 @@ pub type TermPaused = Paused<Term, Int, Int>
 
 // Whether one of the labels that this strategy names would replace `term` with `replacement`.
 pub spec fn some_rule_gives(
-  table: RuleTable,
+  setting: Setting,
   strategy: IntStrategy,
   term: Term,
   replacement: Term,
 ) -> Bool {
   any label: Int {
-    labels_of(strategy).has(label) and apply(table, label, term) == some(replacement)
+    labels_of(strategy).has(label) and apply(rules_of(setting), label, term) == some(replacement)
   }
 }
 
-// Whether `after` is `before` with one subtree replaced by what a rule gives for that subtree.
+// Whether `after` is `before` with one subtree replaced by what a rule gives for that subtree, in
+// the setting that's found by walking down from the root. No rule gives anything in a closed one.
 pub spec fn is_one_rewrite(
-  table: RuleTable,
+  setting: Setting,
   strategy: IntStrategy,
   before: Term,
   after: Term,
 ) -> Bool {
-  some_rule_gives(table, strategy, before, after)
+  some_rule_gives(setting, strategy, before, after)
     or (before.symbol == after.symbol
       and before.children.size == after.children.size
       and any at in 0..before.children.size {
-        is_one_rewrite(table, strategy, before.children[at], after.children[at])
+        is_one_rewrite(
+          child_setting(setting, before, at),
+          strategy,
+          before.children[at],
+          after.children[at],
+        )
           and every i in 0..before.children.size {
             i == at or before.children[i] == after.children[i]
           }
@@ -48,18 +55,18 @@ pub spec data History { trees: List<Term> }
 
 // Whether exactly this many rewrites can turn `origin` into `term`.
 pub spec fn is_reached(
-  table: RuleTable,
+  setting: Setting,
   strategy: IntStrategy,
   origin: Term,
   term: Term,
   steps: Int,
 ) -> Bool {
   opaque
-  any history: History { is_history(table, strategy, history, origin, term, steps) }
+  any history: History { is_history(setting, strategy, history, origin, term, steps) }
 }
 
 spec fn is_history(
-  table: RuleTable,
+  setting: Setting,
   strategy: IntStrategy,
   history: History,
   origin: Term,
@@ -71,40 +78,45 @@ spec fn is_history(
     and trees.size == steps + 1
     and trees[0] == origin
     and trees[steps] == term
-    and every i in 0..steps { is_one_rewrite(table, strategy, trees[i], trees[i + 1]) }
+    and every i in 0..steps { is_one_rewrite(setting, strategy, trees[i], trees[i + 1]) }
 }
 
 pub spec fn is_legitimate(
-  table: RuleTable,
+  setting: Setting,
   strategy: IntStrategy,
   origin: Term,
   outcome: TermOutcome,
 ) -> Bool {
   match outcome {
-    :finished(tree, steps) => is_reached(table, strategy, origin, tree, steps)
-    :exhausted(paused) => is_legitimate_pause(table, strategy, origin, paused)
+    :finished(tree, steps) => is_reached(setting, strategy, origin, tree, steps)
+    :exhausted(paused) => is_legitimate_pause(setting, strategy, origin, paused)
   }
 }
 
 pub spec fn is_legitimate_pause(
-  table: RuleTable,
+  setting: Setting,
   strategy: IntStrategy,
   origin: Term,
   paused: TermPaused,
 ) -> Bool {
-  is_on_the_way(table, strategy, origin, paused.machine)
-    and some_rule_gives(table, strategy, paused.machine.focus, paused.replacement)
+  is_on_the_way(setting, strategy, origin, paused.machine)
+    and some_rule_gives(
+      setting_at(setting, paused.machine.frames),
+      strategy,
+      paused.machine.focus,
+      paused.replacement,
+    )
 }
 
 pub spec fn is_on_the_way(
-  table: RuleTable,
+  setting: Setting,
   strategy: IntStrategy,
   origin: Term,
   machine: TermMachine,
 ) -> Bool {
   is_well_formed(machine)
     and uses_labels_of(machine.ops, strategy)
-    and is_reached(table, strategy, origin, machine_tree(machine), machine.steps)
+    and is_reached(setting, strategy, origin, machine_tree(machine), machine.steps)
 }
 
 // Whether a run took no more than `limit` steps in all, and took them all if it's exhausted.
@@ -126,10 +138,10 @@ pub fn annotated_run(
   budget: Budget,
 ) -> TermOutcome {
   claim same as run
-  claim is_legitimate(table, strategy, term, result)
+  claim is_legitimate(:plain(table), strategy, term, result)
   claim keeps_to(result, budget)
 
-  proof reached_at_once(table, strategy, term)
+  proof reached_at_once(:plain(table), strategy, term)
   annotated_spend(
     table,
     Machine.new(term_shape, term, annotated_compile(strategy)),
@@ -153,10 +165,11 @@ pub fn legitimate_normalize(
   budget: Budget,
 ) -> TermOutcome {
   claim same as normalize
-  claim is_legitimate(table, :innermost(:rules(labels)), term, result) and keeps_to(result, budget)
+  claim is_legitimate(:plain(table), :innermost(:rules(labels)), term, result)
+    and keeps_to(result, budget)
 
   strategy = IntStrategy.innermost(:rules(labels))
-  proof reached_at_once(table, strategy, term)
+  proof reached_at_once(:plain(table), strategy, term)
   annotated_spend(
     table,
     Machine.new(term_shape, term, programs.normalizer(labels)),
@@ -177,9 +190,9 @@ pub fn annotated_resume(
   origin: Term,
   strategy: IntStrategy,
 ) -> TermOutcome {
-  proved require is_legitimate_pause(table, strategy, origin, paused)
+  proved require is_legitimate_pause(:plain(table), strategy, origin, paused)
   claim same as resume
-  claim is_legitimate(table, strategy, origin, result)
+  claim is_legitimate(:plain(table), strategy, origin, result)
   claim keeps_to(result, paused.machine.steps + budget)
 
   if budget == 0 { return :exhausted(paused) }
@@ -217,16 +230,16 @@ pub fn annotated_spend(
   origin: Term,
   strategy: IntStrategy,
 ) -> TermOutcome {
-  proved require is_on_the_way(table, strategy, origin, start)
+  proved require is_on_the_way(:plain(table), strategy, origin, start)
   claim same as spend
-  claim is_legitimate(table, strategy, origin, result)
+  claim is_legitimate(:plain(table), strategy, origin, result)
   claim keeps_to(result, start.steps + budget)
 
   spec limit = start.steps + budget
   var machine = start, left = budget
   loop {
     // The whole tree is always one that legitimate rewrites have reached.
-    invariant is_on_the_way(table, strategy, origin, machine)
+    invariant is_on_the_way(:plain(table), strategy, origin, machine)
     invariant left >= 0 and machine.steps + left == limit
 
     match take whole_trees.advance(table, machine) {
@@ -249,14 +262,14 @@ pub fn make_rewrite(
   edit machine: TermMachine,
   take replacement: Term,
 ) {
-  proved require is_on_the_way(table, strategy, origin, machine),
-    some_rule_gives(table, strategy, machine.focus, replacement)
-  claim is_on_the_way(table, strategy, origin, machine)
+  proved require is_on_the_way(:plain(table), strategy, origin, machine),
+    some_rule_gives(:plain(table), strategy, machine.focus, replacement)
+  claim is_on_the_way(:plain(table), strategy, origin, machine)
   claim machine.steps == old machine.steps + 1
 
-  proof rewrite_below_frames(table, strategy, machine.frames, machine.focus, replacement)
+  proof rewrite_below_frames(:plain(table), strategy, machine.frames, machine.focus, replacement)
   proof reached_one_more(
-    table,
+    :plain(table),
     strategy,
     origin,
     machine_tree(machine),
@@ -267,50 +280,55 @@ pub fn make_rewrite(
 }
 
 proof fn rewrite_below_frames(
-  table: RuleTable,
+  setting: Setting,
   strategy: IntStrategy,
   frames: [TermFrame],
   before: Term,
   after: Term,
 ) {
-  require is_one_rewrite(table, strategy, before, after)
-  claim is_one_rewrite(table, strategy, whole_tree(frames, before), whole_tree(frames, after))
+  require is_one_rewrite(setting_at(setting, frames), strategy, before, after)
+  require every frame in frames {
+    if frame is :parent(parent) { parent.visited.size + parent.waiting.size < 1 << 48 }
+  }
+
+  claim is_one_rewrite(setting, strategy, whole_tree(frames, before), whole_tree(frames, after))
 
   if frames.last() is some(frame) {
     outer = frames[..frames.size - 1]
     if frame is :parent(parent) {
-      rewrite_below_frames(table, strategy, outer, around(parent, before), around(parent, after))
+      prove around(parent, before).children[..parent.visited.size] == parent.visited
+      rewrite_below_frames(setting, strategy, outer, around(parent, before), around(parent, after))
     } else {
-      rewrite_below_frames(table, strategy, outer, before, after)
+      rewrite_below_frames(setting, strategy, outer, before, after)
     }
   }
 }
 
-pub proof fn reached_at_once(table: RuleTable, strategy: IntStrategy, term: Term) {
-  claim is_reached(table, strategy, term, term, 0)
+pub proof fn reached_at_once(setting: Setting, strategy: IntStrategy, term: Term) {
+  claim is_reached(setting, strategy, term, term, 0)
 
-  prove is_history(table, strategy, History { trees: [term] }, term, term, 0)
+  prove is_history(setting, strategy, History { trees: [term] }, term, term, 0)
 }
 
 proof fn reached_one_more(
-  table: RuleTable,
+  setting: Setting,
   strategy: IntStrategy,
   origin: Term,
   before: Term,
   after: Term,
   steps: Int,
 ) {
-  require is_reached(table, strategy, origin, before, steps),
-    is_one_rewrite(table, strategy, before, after)
-  claim is_reached(table, strategy, origin, after, steps + 1)
+  require is_reached(setting, strategy, origin, before, steps),
+    is_one_rewrite(setting, strategy, before, after)
+  claim is_reached(setting, strategy, origin, after, steps + 1)
 
   prove every history: History {
-    if is_history(table, strategy, history, origin, before, steps) {
-      is_reached(table, strategy, origin, after, steps + 1)
+    if is_history(setting, strategy, history, origin, before, steps) {
+      is_reached(setting, strategy, origin, after, steps + 1)
     }
   } by {
     prove is_history(
-      table,
+      setting,
       strategy,
       History { trees: history.trees + [after] },
       origin,

@@ -50,7 +50,7 @@ pub fn resume(
   origin: Term,
   strategy: IntStrategy,
 ) -> TermOutcome {
-  proved require is_pause_of(table, origin, strategy, paused)
+  proved require is_pause_of(:plain(table), origin, strategy, paused)
   claim same as exact_resume
 
   rewrites.resume(table, paused, budget)
@@ -62,7 +62,7 @@ pub fn paused_tree(
   origin: Term,
   strategy: IntStrategy,
 ) -> Term {
-  proved require is_pause_of(table, origin, strategy, paused)
+  proved require is_pause_of(:plain(table), origin, strategy, paused)
   claim same as annotated_paused_tree
 
   paused.tree()

@@ -1,0 +1,58 @@
+// Defines what holds at each place in a tree: which rules apply there, and whether it's closed.
+// Plain and scoped runs share their other proofs, and differ only in the root's setting.
+import rewrite { Place }
+import ./terms { Term }
+import ./whole_trees { RuleTable, TermFrame }
+
+// Stands in for a scope function and for scoped rules. A scope is an Int.
+pub data ScopedTables {
+  // By the parent's scope, and the parent with only the children that are to the left. A child
+  // that isn't here has its parent's scope.
+  places: Map<(Int, Term), Place<Int>>,
+  rules: Map<Int, RuleTable>,  // By scope.
+  other_rules: RuleTable,      // For each scope that isn't in `rules`.
+}
+
+pub fn place_of(tables: ScopedTables, scope: Int, head: Int, left: [Term]) -> Place<Int> {
+  tables.places.get((scope, Term { symbol: head, children: left })) else :open(scope)
+}
+
+pub fn rules_in(tables: ScopedTables, scope: Int) -> read RuleTable {
+  tables.rules.get(scope) else tables.other_rules
+}
+
+pub type Setting = plain(RuleTable) | scoped(ScopedTables, Int) | closed
+
+pub spec fn rules_of(setting: Setting) -> RuleTable {
+  match setting {
+    :plain(table) => table
+    :scoped(tables, scope) => rules_in(tables, scope)
+    :closed => RuleTable()
+  }
+}
+
+// The setting of a node's child number `at`, given the node's own.
+pub spec fn child_setting(setting: Setting, term: Term, at: Int) -> Setting {
+  require 0 <= at <= term.children.size
+
+  setting_after(setting, Term { ..term, children: term.children[..at] })
+}
+
+// The same, given the node with only the children that are to the left.
+pub spec fn setting_after(setting: Setting, cut: Term) -> Setting {
+  :scoped(tables, scope) = setting else return setting
+  match tables.places.get((scope, cut)) else :open(scope) {
+    :open(inner) => :scoped(tables, inner)
+    :closed => :closed
+  }
+}
+
+// The setting of the focus that's below these frames, given the root's.
+pub spec fn setting_at(root: Setting, frames: [TermFrame]) -> Setting {
+  claim if root is :plain(_) { identical(result, root) }
+
+  frame = frames.last() else return root
+  outer = setting_at(root, frames[..frames.size - 1])
+  :parent(parent) = frame else return outer
+  setting_after(outer, Term { symbol: parent.head, children: parent.visited })
+}
