@@ -38,15 +38,15 @@ pub fn Scopes.advance<Scope: Owned, Tree: Owned, Head: Owned, Label: Owned + Cop
   progress
 }
 
-fn Scopes.innermost(self) -> read Scope { @below.last() else @root }
+internal fn Scopes.innermost(self) -> read Scope { @below.last() else @root }
 
-fn Scopes.enter(edit self, take place: Place<Scope>) {
+internal fn Scopes.enter(edit self, take place: Place<Scope>) {
   match take place {
     :open(scope) => @below.push(scope)
     :closed => @is_focus_closed = true
   }
 }
 
-fn Scopes.leave(edit self) {
+internal fn Scopes.leave(edit self) {
   if @is_focus_closed { @is_focus_closed = false } else { _ = @below.pop() }
 }
