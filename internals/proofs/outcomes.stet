@@ -69,7 +69,7 @@ pub spec fn is_pause_of(
   }
 }
 
-spec fn is_on_course(
+pub spec fn is_on_course(
   setting: Setting,
   origin: Term,
   strategy: IntStrategy,
@@ -99,7 +99,7 @@ pub fn exact_run(
 
   exact_spend(
     table,
-    new_machine(table, term, annotated_compile(strategy), strategy),
+    new_machine(:plain(table), term, annotated_compile(strategy), strategy),
     budget,
     term,
     strategy,
@@ -116,7 +116,7 @@ pub fn exact_normalize(table: RuleTable, term: Term, labels: [Int], budget: Budg
   strategy = IntStrategy.innermost(:rules(labels))
   exact_spend(
     table,
-    new_machine(table, term, programs.normalizer(labels), strategy),
+    new_machine(:plain(table), term, programs.normalizer(labels), strategy),
     budget,
     term,
     strategy,
@@ -190,22 +190,22 @@ pub fn exact_run_in_slices(
   outcome
 }
 
-fn new_machine(
-  table: RuleTable,
+pub fn new_machine(
+  setting: Setting,
   term: Term,
   take program: IntProgram,
   strategy: IntStrategy,
 ) -> TermMachine {
   proved require is_compiled(program, strategy)
-  claim is_on_course(:plain(table), term, strategy, result) and result.steps == 0
+  claim is_on_course(setting, term, strategy, result) and result.steps == 0
 
   machine = Machine.new(term_shape, term, program)
   prove every total: Total {
-    destination(Context { setting: :plain(table), budget: total.budget }, machine)
-      == meaning(:plain(table), term, strategy, total.budget)
+    destination(Context { setting, budget: total.budget }, machine)
+      == meaning(setting, term, strategy, total.budget)
   } by {
     ops_follow_strategy(
-      Context { setting: :plain(table), budget: total.budget },
+      Context { setting, budget: total.budget },
       machine.ops,
       machine.next,
       strategy,
@@ -273,7 +273,12 @@ fn exact_spend(
   }
 }
 
-proof fn pause_ending(setting: Setting, origin: Term, strategy: IntStrategy, paused: TermPaused) {
+pub proof fn pause_ending(
+  setting: Setting,
+  origin: Term,
+  strategy: IntStrategy,
+  paused: TermPaused,
+) {
   require is_pause_of(setting, origin, strategy, paused)
   claim ending_of(:exhausted(paused)) == meaning(setting, origin, strategy, paused.machine.steps)
 

@@ -57,13 +57,20 @@ pub spec fn is_scoped_progress(
   machine: TermMachine,
   progress: TermProgress,
 ) -> Bool {
-  rules = rules_of(setting_at(root, machine.frames))
-  if progress is :moved(next) and setting_at(root, next.frames) is :closed {
-    next.next == finish
-      and next.frames.last() is some(:parent(parent))
-      and is_progress(rules, machine, :moved(Machine { ..next, next: parent.op }))
+  is_progress(rules_of(setting_at(root, machine.frames)), machine, before_passing(root, progress))
+    and if progress is :moved(next) and setting_at(root, next.frames) is :closed {
+      next.next == finish
+    }
+}
+
+// A plain machine that came to a closed child would be about to run its parent's op on it.
+pub spec fn before_passing(root: Setting, progress: TermProgress) -> TermProgress {
+  if progress is :moved(next)
+      and setting_at(root, next.frames) is :closed
+      and next.frames.last() is some(:parent(parent)) {
+    :moved(Machine { ..next, next: parent.op })
   } else {
-    is_progress(rules, machine, progress)
+    progress
   }
 }
 
