@@ -17,7 +17,7 @@ import ./scoped_moves { IntScopes, annotated_advance, apply_scoped, follows, is_
 import ./settings { ScopedTables, Setting, place_of, setting_at }
 import ./strategies { IntStrategy }
 import ./terms { Term, add_to_count, term_shape }
-import ./whole_trees { TermMachine }
+import ./whole_trees { TermMachine, is_well_formed, machine_tree }
 import ./work { a_move_is_work_done, work_left }
 
 pub type ScopedTermOutcome = ScopedOutcome<Term, Int, Int, Int>
@@ -166,6 +166,23 @@ pub fn exact_resume(
   var machine = take paused.run.machine
   machine.rewrite(take paused.run.replacement)
   exact_spend(tables, machine, take paused.scopes, budget - 1, origin, strategy)
+}
+
+pub fn paused_tree(take paused: ScopedTermPaused) -> Term { paused.tree() }
+
+// The claims here are about a pause's machine, and these two are what a user sees of it.
+pub fn annotated_paused_tree(take paused: ScopedTermPaused) -> Term {
+  proved require is_well_formed(paused.run.machine)
+  claim same as paused_tree
+  claim terminates
+  claim never panics
+  claim result == machine_tree(paused.run.machine)
+
+  rewrites.annotated_paused_tree(take paused.run)
+}
+
+pub proof fn paused_steps_are_the_machines(paused: ScopedTermPaused) {
+  claim paused.steps() == paused.run.machine.steps
 }
 
 pub fn spend(

@@ -8,6 +8,9 @@ import ./borrowed_folds { NodeTable, annotated_fold_borrowed }
 import ./folds { CombineTable, annotated_fold }
 import ./outcomes { exact_normalize, exact_resume, exact_run, is_pause_of }
 import ./rewrites { TermOutcome, TermPaused, annotated_paused_tree }
+import ./scoped_moves { apply_scoped }
+import ./scoped_outcomes { ScopedTermOutcome, ScopedTermPaused, is_scoped_pause_of }
+import ./settings { ScopedTables, place_of }
 import ./strategies { IntStrategy }
 import ./terms { Term, term_shape }
 import ./unfolds { GrowTable, annotated_unfold }
@@ -64,6 +67,77 @@ pub fn paused_tree(
 ) -> Term {
   proved require is_pause_of(:plain(table), origin, strategy, paused)
   claim same as annotated_paused_tree
+
+  paused.tree()
+}
+
+pub fn run_scoped(
+  tables: ScopedTables,
+  term: Term,
+  strategy: IntStrategy,
+  budget: Budget,
+  start: Int,
+) -> ScopedTermOutcome {
+  claim same as scoped_outcomes.exact_run
+
+  rewrite.run_scoped(
+    term_shape,
+    term,
+    strategy,
+    budget,
+    start,
+    (scope, head, left) => place_of(tables, scope, head, left),
+    (label, subtree, scope) => apply_scoped(tables, label, subtree, scope),
+  )
+}
+
+pub fn normalize_scoped(
+  tables: ScopedTables,
+  term: Term,
+  labels: [Int],
+  budget: Budget,
+  start: Int,
+) -> ScopedTermOutcome {
+  claim same as scoped_outcomes.exact_normalize
+
+  rewrite.normalize_scoped(
+    term_shape,
+    term,
+    labels,
+    budget,
+    start,
+    (scope, head, left) => place_of(tables, scope, head, left),
+    (label, subtree, scope) => apply_scoped(tables, label, subtree, scope),
+  )
+}
+
+pub fn resume_scoped(
+  tables: ScopedTables,
+  take paused: ScopedTermPaused,
+  budget: Budget,
+  start: Int,
+  origin: Term,
+  strategy: IntStrategy,
+) -> ScopedTermOutcome {
+  proved require is_scoped_pause_of(tables, start, origin, strategy, paused)
+  claim same as scoped_outcomes.exact_resume
+
+  paused.resume(
+    budget,
+    (scope, head, left) => place_of(tables, scope, head, left),
+    (label, subtree, scope) => apply_scoped(tables, label, subtree, scope),
+  )
+}
+
+pub fn scoped_paused_tree(
+  take paused: ScopedTermPaused,
+  tables: ScopedTables,
+  start: Int,
+  origin: Term,
+  strategy: IntStrategy,
+) -> Term {
+  proved require is_scoped_pause_of(tables, start, origin, strategy, paused)
+  claim same as scoped_outcomes.annotated_paused_tree
 
   paused.tree()
 }
