@@ -198,7 +198,7 @@ pub fn annotated_resume(
   if budget == 0 { return :exhausted(paused) }
 
   var machine = take paused.machine
-  make_rewrite(table, strategy, origin, edit machine, take paused.replacement)
+  make_rewrite(:plain(table), strategy, origin, edit machine, take paused.replacement)
   annotated_spend(table, machine, budget - 1, origin, strategy)
 }
 
@@ -236,10 +236,11 @@ pub fn annotated_spend(
   claim keeps_to(result, start.steps + budget)
 
   spec limit = start.steps + budget
+  setting = Setting.plain(table)
   var machine = start, left = budget
   loop {
     // The whole tree is always one that legitimate rewrites have reached.
-    invariant is_on_the_way(:plain(table), strategy, origin, machine)
+    invariant is_on_the_way(setting, strategy, origin, machine)
     invariant left >= 0 and machine.steps + left == limit
 
     match take whole_trees.advance(table, machine) {
@@ -247,7 +248,7 @@ pub fn annotated_spend(
       :found(ready, replacement) => {
         machine = ready
         if left == 0 { return :exhausted(Paused { machine, replacement }) }
-        make_rewrite(table, strategy, origin, edit machine, replacement)
+        make_rewrite(setting, strategy, origin, edit machine, replacement)
         left -= 1
       }
       :finished(tree, steps) => return :finished(tree, steps)
@@ -256,20 +257,20 @@ pub fn annotated_spend(
 }
 
 pub fn make_rewrite(
-  table: RuleTable,
+  setting: Setting,
   strategy: IntStrategy,
   origin: Term,
   edit machine: TermMachine,
   take replacement: Term,
 ) {
-  proved require is_on_the_way(:plain(table), strategy, origin, machine),
-    some_rule_gives(:plain(table), strategy, machine.focus, replacement)
-  claim is_on_the_way(:plain(table), strategy, origin, machine)
+  proved require is_on_the_way(setting, strategy, origin, machine),
+    some_rule_gives(setting_at(setting, machine.frames), strategy, machine.focus, replacement)
+  claim is_on_the_way(setting, strategy, origin, machine)
   claim machine.steps == old machine.steps + 1
 
-  proof rewrite_below_frames(:plain(table), strategy, machine.frames, machine.focus, replacement)
+  proof rewrite_below_frames(setting, strategy, machine.frames, machine.focus, replacement)
   proof reached_one_more(
-    :plain(table),
+    setting,
     strategy,
     origin,
     machine_tree(machine),
