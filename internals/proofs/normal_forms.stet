@@ -8,7 +8,8 @@ import ./outcomes {
   Total, exact_normalize, exact_resume, exact_run, is_outcome_of, is_pause_of, meaning,
 }
 import ./rewrites { TermOutcome, TermPaused }
-import ./settings { Setting, child_setting, rules_of }
+import ./scoped_outcomes { ScopedTermOutcome, ScopedTermPaused, is_scoped_pause_of }
+import ./settings { ScopedTables, Setting, child_setting, rules_of }
 import ./strategies { IntStrategy, labels_of, size_of }
 import ./terms { Term, fits, node_count }
 import ./whole_trees { RuleTable, apply }
@@ -82,6 +83,68 @@ pub fn normalizing_resume(
 
   proof ends_normal(:plain(table), origin, strategy, paused.machine.steps + budget)
   exact_resume(table, paused, budget, origin, strategy)
+}
+
+pub fn scoped_normalize(
+  tables: ScopedTables,
+  term: Term,
+  labels: [Int],
+  budget: Budget,
+  start: Int,
+) -> ScopedTermOutcome {
+  claim same as scoped_outcomes.normalize
+  claim if result is :finished(tree, _) { is_normal(:scoped(tables, start), labels, tree) }
+  claim if result is :exhausted(paused) {
+    is_scoped_pause_of(tables, start, term, :innermost(:rules(labels)), paused)
+  }
+
+  outcome = scoped_outcomes.exact_normalize(tables, term, labels, budget, start)
+  proof ends_normal(:scoped(tables, start), term, :innermost(:rules(labels)), budget)
+  outcome
+}
+
+pub fn scoped_normalizing_run(
+  tables: ScopedTables,
+  term: Term,
+  strategy: IntStrategy,
+  budget: Budget,
+  start: Int,
+) -> ScopedTermOutcome {
+  proved require is_normalizing(strategy)
+  claim same as scoped_outcomes.run
+  claim if result is :finished(tree, _) {
+    is_normal(:scoped(tables, start), labels_of(strategy), tree)
+  }
+
+  claim if result is :exhausted(paused) {
+    is_scoped_pause_of(tables, start, term, strategy, paused)
+  }
+
+  proof ends_normal(:scoped(tables, start), term, strategy, budget)
+  scoped_outcomes.exact_run(tables, term, strategy, budget, start)
+}
+
+pub fn scoped_normalizing_resume(
+  tables: ScopedTables,
+  take paused: ScopedTermPaused,
+  budget: Budget,
+  start: Int,
+  origin: Term,
+  strategy: IntStrategy,
+) -> ScopedTermOutcome {
+  proved require is_normalizing(strategy),
+    is_scoped_pause_of(tables, start, origin, strategy, paused)
+  claim same as scoped_outcomes.resume
+  claim if result is :finished(tree, _) {
+    is_normal(:scoped(tables, start), labels_of(strategy), tree)
+  }
+
+  claim if result is :exhausted(again) {
+    is_scoped_pause_of(tables, start, origin, strategy, again)
+  }
+
+  proof ends_normal(:scoped(tables, start), origin, strategy, paused.run.machine.steps + budget)
+  scoped_outcomes.exact_resume(tables, paused, budget, start, origin, strategy)
 }
 
 proof fn ends_normal(setting: Setting, origin: Term, strategy: IntStrategy, budget: Int) {
