@@ -151,11 +151,19 @@ The proofs, in internals/proofs/, are about one tree type, which has an Int and 
 - Both folds, `unfold`, `run`, `normalize`, `resume` and `paused.tree()` always stop, and don't panic. That leaves out the stack's depth, and a call whose count of steps, nodes or a strategy's parts would reach 2^63. It doesn't say how long they take.
 - Taking some or all of a node's children by `next`, and then the others by `rest`, gives the same children in the same order as `rest` alone, which is what the proofs' `rebuild` uses.
 
+For scoped runs, a scope is an Int, the scope function looks its answers up in any table too, and `apply` may have different answers in each scope.
+- `run_scoped` and `normalize_scoped` end just as that interpreter does, when it asks for each child's place on coming to it, and passes over closed ones. One that's resumed ends as one run with the sum of its budgets does.
+- The tree, finished or exhausted, can be reached from the original by exactly the reported number of rewrites. Each replaces an open subtree with what `apply` gives for it, in the scope that's found by walking down from the root of the tree as it then stands. Which other subtrees and scopes are offered to rules, without changing the result, is only tested.
+- A scoped run never takes more steps than its budget. It's exhausted only if it has taken them all and one of its labels still applies in an open place.
+- When `normalize_scoped` finishes, at once or after any number of resumes, every one of its labels declines every open subtree in its scope. That also holds for `:innermost(s)` and the two repeated traversals.
+- With nothing closed and rules that ignore the scope, a scoped run ends as a plain one does.
+- Both calls, and a scoped pause's `resume` and `tree()`, always stop and don't panic, with the same exceptions as above.
+
 ## What's only tested
-- That depth doesn't overflow the stack, on trees and strategies that are 200,000 to a million deep. That includes a closure that fails at the bottom, and copying or dropping a paused run.
-- That `fold`, `unfold` and a single traversal take linear time.
+- That depth doesn't overflow the stack, on trees and strategies that are 200,000 to a million deep. That includes scoped runs, scopes that are as deep, a closure that fails at the bottom, and copying or dropping a paused run.
+- That `fold`, `unfold` and a single traversal, plain or scoped, take linear time.
 - Which calls of `combine`, `grow` and `apply` are made, and in what order, even across resumes. A run's are compared with a second plain interpreter. `grow` is never called once the tree is known to be too large.
-- Scoped runs, which are compared with a plain interpreter that walks down from the root for every scope.
-- Closures that fail, resuming with another `apply`, and other tree types.
+- Which calls a scoped run makes, with what arguments and in what order, even across resumes. They're compared with a plain interpreter that walks down from the root for every scope.
+- Closures that fail, resuming with another `apply` or scope function, and other types of tree and scope.
 
 That `rebuild` takes exactly its children is checked on every call. Nothing checks that it undoes `split`, and one that doesn't changes the tree without a step.
