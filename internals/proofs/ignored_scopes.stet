@@ -90,6 +90,8 @@ proof fn strategies_agree(scoped: Context, plain: Context, strategy: IntStrategy
   if strategy is :bottom_up(body) | :innermost(body) {
     below = each_child(plain, strategy, 0, state)
     after = interpret(plain, body, below)
+
+    // The children agree first, and then the root does.
     children_agree(scoped, plain, strategy, 0, state)
     strategies_agree(scoped, plain, body, below)
     if after.steps > below.steps { strategies_agree(scoped, plain, strategy, after) }

@@ -297,7 +297,6 @@ proof fn rewrite_below_frames(
   if frames.last() is some(frame) {
     outer = frames[..frames.size - 1]
     if frame is :parent(parent) {
-      prove around(parent, before).children[..parent.visited.size] == parent.visited
       rewrite_below_frames(setting, strategy, outer, around(parent, before), around(parent, after))
     } else {
       rewrite_below_frames(setting, strategy, outer, before, after)

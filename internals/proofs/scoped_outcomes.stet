@@ -268,5 +268,6 @@ proof fn stays_on_course(root: Setting, machine: TermMachine, progress: TermProg
     progress_keeps_destination(Context { setting: root, budget: total.budget }, machine, plain)
   }
 
+  // A plain move lowers the work that's left, and passing over a child only lowers it further.
   if plain is :moved(next) { a_move_is_work_done(machine, next) }
 }

@@ -7,12 +7,12 @@ import ../runs { Paused }
 import ../scoped_runs { ScopedPaused }
 import ../scopes { Scopes }
 import ./compilation { annotated_compile }
-import ./moves { TermProgress, is_move, is_runnable }
+import ./moves { TermProgress, is_runnable }
 import ./rewrites {
   is_legitimate, is_legitimate_pause, is_on_the_way, keeps_to, make_rewrite, reached_at_once,
   some_rule_gives,
 }
-import ./scoped_moves { IntScopes, annotated_advance, before_passing, follows, is_scoped_progress }
+import ./scoped_moves { IntScopes, annotated_advance, follows, is_scoped_progress }
 import ./scoped_outcomes { ScopedTermOutcome, ScopedTermPaused, has_scopes, unscoped }
 import ./settings { ScopedTables, Setting, setting_at }
 import ./strategies { IntStrategy }
@@ -99,13 +99,12 @@ fn legitimate_spend(
   claim is_legitimate_in(tables, (old scopes).root, strategy, origin, result)
   claim keeps_to(unscoped(result), start.steps + budget)
 
-  spec first = scopes.root
   spec limit = start.steps + budget
   root = Setting.scoped(tables, scopes.root)
   var machine = start, left = budget
   loop {
-    invariant is_on_the_way(root, strategy, origin, machine)
-    invariant is_runnable(machine) and scopes.root == first and follows(tables, scopes, machine)
+    // The whole tree is always one that legitimate rewrites have reached, with its own scopes.
+    invariant is_on_the_way(root, strategy, origin, machine) and follows(tables, scopes, machine)
     invariant left >= 0 and machine.steps + left == limit
 
     spec before = machine
@@ -149,13 +148,4 @@ proof fn stays_on_the_way(
   claim if progress is :finished(tree, steps) {
     tree == machine_tree(machine) and steps == machine.steps
   }
-
-  if before_passing(root, progress) is :moved(next) | :found(next, _) {
-    a_move_keeps_the_tree(machine, next)
-  }
-}
-
-proof fn a_move_keeps_the_tree(machine: TermMachine, next: TermMachine) {
-  require is_runnable(machine), is_move(machine, next)
-  claim machine_tree(next) == machine_tree(machine)
 }
