@@ -8,7 +8,7 @@ with Calls = CallList()
 type Slice = Int where 0 <= it <= 4
 type Slices = List<Slice> where it.size <= 8
 
-test "a scoped run in slices makes the calls of one run with the whole budget, and ends as it does" (
+test "a scoped run in slices calls and ends as one run with the whole budget does" (
   term: Term,
   strategy: Strategy<ScopedRule>,
   start: Symbol,
@@ -39,7 +39,7 @@ test "a scoped run in slices makes the calls of one run with the whole budget, a
   expect Calls.made == model.calls
 }
 
-test "resuming with another scope function keeps the scopes above the pause, and asks for the rest" {
+test "resuming with another scope function keeps the scopes on the way to the pause" {
   strategy = Strategy<ScopedRule>.bottom_up(:rule(:to_scope))
   outcome = rewrite.run_scoped(
     term_shape,
