@@ -12,8 +12,11 @@ None.
 6. Stopping and resuming a run doesn't change where it ends up, and repeats no call.
 7. A rule is always given the scope that I'd get by walking down from the root of the tree as it stands, and is never offered a closed child or anything inside one.
 8. With nothing closed and rules that ignore the scope, a scoped run ends as a plain one does.
+9. If I ask a run to count only changes, every step changes the tree, even after resuming.
+10. Such a run ends as one would whose rules declined wherever mine return an equal subtree, and makes the same calls of the rules and the scope function.
+11. If I don't ask, an equal replacement is a step, and my types needn't be comparable or copyable.
 
-Rules 2 and 4 to 6 cover scoped runs too. Rules 3, 7 and 8 suppose that my rules and my scope function depend only on their arguments.
+Rules 2, 4 to 6 and 9 to 11 cover scoped runs too. Rules 3, 7 and 8 suppose that my rules and my scope function depend only on their arguments. Rules 1 to 8 also hold when I count only changes, where a rule that returns an equal subtree doesn't apply. So rule 2 covers the comparison.
 
 ## Other rules
 - A paused run has already been given its next replacement. Resuming with another `apply` still makes that rewrite first, as one of its steps, and isn't offered the subtrees that the run has finished with. So rules 3 and 6 are about resuming with the same `apply`.
