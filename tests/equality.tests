@@ -1,0 +1,21 @@
+import ../internals/shapes { are_equal }
+import ./terms { Symbol, Term, chain, great_depth, parse, term_shape }
+
+test "two trees are equal just when == says so" (first: Term, second: Term) {
+  expect are_equal(term_shape, first, second) == (first == second)
+  expect are_equal(term_shape, first, first)
+}
+
+test "any one difference in a head, or in where the children are, is seen" {
+  term = parse("a(b(cd)b)")
+  other = parse(
+    each("c(b(cd)b)", "a(b(dd)b)", "a(b(cc)b)", "a(b(cd)c)", "a(b(dc)b)", "a(b(cd))", "a(b(cdb))")
+  )
+  expect not are_equal(term_shape, term, other) and not are_equal(term_shape, other, term)
+}
+
+test "very deep trees are compared all the way down" {
+  leaf = each(Symbol.b, Symbol.c)
+  expect are_equal(term_shape, chain(:a, great_depth, :b), chain(:a, great_depth, leaf))
+    == (leaf == :b)
+}
