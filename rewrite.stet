@@ -2,6 +2,7 @@
 
 pub module
 
+import ./internals/countings
 import ./internals/machines { Machine }
 import ./internals/programs
 import ./internals/recursion
@@ -23,6 +24,9 @@ pub type Strategy<Label: Owned + Copy> = programs.Strategy<Label>
 
 // How many steps a run may take. A step is one rewrite, and a rule that declines costs nothing.
 pub type Budget = runs.Budget
+
+// Which replacements a run counts as rewrites: `every_replacement()`, or `changes_only()`.
+pub type Counting<Tree: Owned, Head: Owned> = countings.Counting<Tree, Head>
 
 // How a run ended: `:finished(tree, steps)`, or `:exhausted(paused)` if it needed more steps.
 pub type Outcome<Tree: Owned, Head: Owned, Label: Owned + Copy> = runs.Outcome<Tree, Head, Label>
@@ -88,6 +92,18 @@ pub fn unfold<Tree: Owned, Head: Owned, Seed, E>(
   )
 }
 
+// What a run counts unless it's told otherwise. Even a replacement that changes nothing is a step.
+pub fn every_replacement<Tree: Owned, Head: Owned>() -> Counting<Tree, Head> {
+  countings.every_replacement()
+}
+
+// Give this to any run as its last argument, and a rule that returns a subtree equal to the one it
+// was given is taken to have declined. That still holds when the run is resumed. Two subtrees are
+// equal if their heads are, by `==`, and their children are too.
+pub fn changes_only<Tree: Owned + Copy, Head: Owned + Equal>() -> Counting<Tree, Head> {
+  countings.changes_only()
+}
+
 // Rewrites a tree by a strategy. `apply` is given a rule's label and a subtree, and returns what to
 // replace that subtree with, or none to decline. If it fails, so does the run.
 pub fn run<Tree: Owned, Head: Owned, Label: Owned + Copy, E>(
@@ -96,8 +112,9 @@ pub fn run<Tree: Owned, Head: Owned, Label: Owned + Copy, E>(
   strategy: Strategy<Label>,
   budget: Budget,
   apply: fn(Label, Tree) -> Tree? fails E,
+  counting: Counting<Tree, Head> = every_replacement(),
 ) -> Outcome<Tree, Head, Label> fails E {
-  runs.spend(Machine.new(shape, tree, programs.compile(strategy)), budget, apply)
+  runs.spend(Machine.new(shape, tree, programs.compile(strategy), counting), budget, apply)
 }
 
 // Rewrites a tree until no rule applies anywhere, as `:innermost(:rules(labels))` does. If it
@@ -108,8 +125,9 @@ pub fn normalize<Tree: Owned, Head: Owned, Label: Owned + Copy, E>(
   labels: [Label],
   budget: Budget,
   apply: fn(Label, Tree) -> Tree? fails E,
+  counting: Counting<Tree, Head> = every_replacement(),
 ) -> Outcome<Tree, Head, Label> fails E {
-  runs.spend(Machine.new(shape, tree, programs.normalizer(labels)), budget, apply)
+  runs.spend(Machine.new(shape, tree, programs.normalizer(labels), counting), budget, apply)
 }
 
 // A run whose rules are also given their subtree's scope. The root has `scope`. Each time that a
@@ -124,8 +142,9 @@ pub fn run_scoped<Tree: Owned, Head: Owned, Label: Owned + Copy, Scope: Owned, E
   take scope: Scope,
   place_of: fn(Scope, Head, [Tree]) -> Place<Scope> fails E,
   apply: fn(Label, Tree, Scope) -> Tree? fails E,
+  counting: Counting<Tree, Head> = every_replacement(),
 ) -> ScopedOutcome<Tree, Head, Label, Scope> fails E {
-  machine = Machine.new(shape, tree, programs.compile(strategy))
+  machine = Machine.new(shape, tree, programs.compile(strategy), counting)
   scoped_runs.spend(machine, Scopes { root: scope }, budget, place_of, apply)
 }
 
@@ -139,7 +158,8 @@ pub fn normalize_scoped<Tree: Owned, Head: Owned, Label: Owned + Copy, Scope: Ow
   take scope: Scope,
   place_of: fn(Scope, Head, [Tree]) -> Place<Scope> fails E,
   apply: fn(Label, Tree, Scope) -> Tree? fails E,
+  counting: Counting<Tree, Head> = every_replacement(),
 ) -> ScopedOutcome<Tree, Head, Label, Scope> fails E {
-  machine = Machine.new(shape, tree, programs.normalizer(labels))
+  machine = Machine.new(shape, tree, programs.normalizer(labels), counting)
   scoped_runs.spend(machine, Scopes { root: scope }, budget, place_of, apply)
 }

@@ -1,11 +1,13 @@
 // The machine that runs a program on a tree. Looking for a rewrite and making it are separate
 // calls, so that a run can stop between them when it has no budget left.
 
+import ./countings { Counting }
 import ./programs { Branch, Op, OpId, Program }
 import ./shapes { Shape }
 
 pub data Machine<Tree: Owned, Head: Owned, Label: Owned + Copy> {
   shape: Shape<Tree, Head>,
+  counting: Counting<Tree, Head>,
   ops: List<Op<Label>>,
   next: OpId,
   focus: Tree,                      // The subtree that `next` is about to run on.
@@ -35,8 +37,17 @@ pub fn Machine.new(
   shape: Shape<Tree, Head>,
   take tree: Tree,
   take program: Program<Label>,
+  counting: Counting<Tree, Head>,
 ) -> Machine<Tree, Head, Label> {
-  Machine { shape, ops: take program.ops, next: program.start, focus: tree, frames: [], steps: 0 }
+  Machine {
+    shape,
+    counting,
+    ops: take program.ops,
+    next: program.start,
+    focus: tree,
+    frames: [],
+    steps: 0,
+  }
 }
 
 // Runs the next op. That may move the focus, but it never changes the whole tree.
@@ -46,7 +57,11 @@ pub fn Machine.advance<Tree: Owned, Head: Owned, Label: Owned + Copy, E>(
 ) -> Progress<Tree, Head, Label> fails E {
   match @ops[@next] {
     :rules(labels) => {
-      found = first_rewrite(labels, @focus, apply)
+      found = first_rewrite(
+        labels,
+        @focus,
+        (label, tree) => @counting.counted(@shape, tree, apply(label, tree)),
+      )
       @next = programs.finish
       replacement = take found else return :moved(self)
       return :found(self, replacement)

@@ -5,12 +5,15 @@ import ./terms { Term }
 
 pub type Model {
   budget: Int,
+  is_changes_only: Bool,
   steps: Int = 0,
   is_exhausted: Bool = false,
   pub readonly asked: List<(Rule, Term)> = [],
 }
 
-pub fn Model.new(budget: Int) -> Model { Model { budget } }
+pub fn Model.new(budget: Int, is_changes_only: Bool = false) -> Model {
+  Model { budget, is_changes_only }
+}
 
 pub fn Model.ending(edit self, take term: Term, strategy: Strategy<Rule>) -> Ending {
   _ = @run(edit term, strategy)
@@ -50,6 +53,7 @@ fn Model.ask(edit self, edit term: Term, rule: Rule) {
 
   @asked.push((rule, term))
   replacement = apply(rule, term) else return
+  if @is_changes_only and replacement == term { return }
   if @steps == @budget {
     @is_exhausted = true
   } else {

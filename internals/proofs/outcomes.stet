@@ -199,7 +199,7 @@ pub fn new_machine(
   proved require is_compiled(program, strategy)
   claim is_on_course(setting, term, strategy, result) and result.steps == 0
 
-  machine = Machine.new(term_shape, term, program)
+  machine = Machine.new(term_shape, term, program, rewrite.every_replacement())
   prove every total: Total {
     destination(Context { setting, budget: total.budget }, machine)
       == meaning(setting, term, strategy, total.budget)

@@ -144,7 +144,7 @@ pub fn annotated_run(
   proof reached_at_once(:plain(table), strategy, term)
   annotated_spend(
     table,
-    Machine.new(term_shape, term, annotated_compile(strategy)),
+    Machine.new(term_shape, term, annotated_compile(strategy), rewrite.every_replacement()),
     budget,
     term,
     strategy,
@@ -172,7 +172,7 @@ pub fn legitimate_normalize(
   proof reached_at_once(:plain(table), strategy, term)
   annotated_spend(
     table,
-    Machine.new(term_shape, term, programs.normalizer(labels)),
+    Machine.new(term_shape, term, programs.normalizer(labels), rewrite.every_replacement()),
     budget,
     term,
     strategy,

@@ -44,7 +44,7 @@ pub fn legitimate_run(
   claim keeps_to(unscoped(result), budget)
 
   proof reached_at_once(:scoped(tables, start), strategy, term)
-  machine = Machine.new(term_shape, term, annotated_compile(strategy))
+  machine = Machine.new(term_shape, term, annotated_compile(strategy), rewrite.every_replacement())
   legitimate_spend(tables, machine, Scopes { root: start }, budget, term, strategy)
 }
 
@@ -61,7 +61,7 @@ pub fn legitimate_normalize(
 
   strategy = IntStrategy.innermost(:rules(labels))
   proof reached_at_once(:scoped(tables, start), strategy, term)
-  machine = Machine.new(term_shape, term, programs.normalizer(labels))
+  machine = Machine.new(term_shape, term, programs.normalizer(labels), rewrite.every_replacement())
   legitimate_spend(tables, machine, Scopes { root: start }, budget, term, strategy)
 }
 
