@@ -41,13 +41,20 @@ pub type ScopedModel {
   start: Symbol,
   clauses: List<Clause>,
   budget: Int,
+  is_changes_only: Bool,
   steps: Int = 0,
   is_exhausted: Bool = false,
   pub readonly calls: List<Call> = [],
 }
 
-pub fn ScopedModel.new(root: Term, start: Symbol, clauses: [Clause], budget: Int) -> ScopedModel {
-  ScopedModel { root, start, clauses, budget }
+pub fn ScopedModel.new(
+  root: Term,
+  start: Symbol,
+  clauses: [Clause],
+  budget: Int,
+  is_changes_only: Bool = false,
+) -> ScopedModel {
+  ScopedModel { root, start, clauses, budget, is_changes_only }
 }
 
 pub fn ScopedModel.ending(edit self, strategy: Strategy<ScopedRule>) -> Ending {
@@ -105,6 +112,7 @@ fn ScopedModel.ask(edit self, path: [Int], label: ScopedRule) -> Bool {
   scope = @scope_at(path)
   @calls.push(:apply(label, term, scope))
   replacement = apply_scoped(label, term, scope) else return false
+  if @is_changes_only and replacement == term { return false }
   if @steps == @budget {
     @is_exhausted = true
   } else {

@@ -128,3 +128,51 @@ test "a scope that's none doesn't close its child" {
   )
   expect outcome is :finished(tree, 2) and show(tree) == "c(b)"
 }
+
+// Its own `==` would call every two of these equal, and it can't be printed or hashed.
+type Reading { value: F64, parts: List<Reading> }
+
+Reading is Equal {
+  fn equals(self, _other: Self) -> Bool { true }
+}
+
+const reading_shape = Shape<Reading, F64> { split: split_reading, rebuild: rebuild_reading }
+
+fn split_reading(take reading: Reading) -> (F64, List<Reading>) {
+  (reading.value, take reading.parts)
+}
+
+fn rebuild_reading(take value: F64, edit children: Children<Reading>) -> Reading {
+  Reading { value, parts: children.rest() }
+}
+
+fn steps_to_replace(before: F64, after: F64) -> Int {
+  outcome = rewrite.run(
+    reading_shape,
+    Reading { value: before, parts: [] },
+    :rule(after),
+    1,
+    (value, _) => Reading { value, parts: [] },
+    rewrite.changes_only(),
+  )
+  if outcome is :finished(_, steps) { steps } else { panic("one step is enough") }
+}
+
+test "a change is judged by the heads' ==, and not the tree's" {
+  expect steps_to_replace(1.0, 2.0) == 1 and steps_to_replace(1.0, 1.0) == 0
+  expect steps_to_replace(-0.0, 0.0) == 0 and steps_to_replace(0.0 / 0.0, 0.0 / 0.0) == 1
+}
+
+test "counting only changes asks nothing of a scope" {
+  outcome = rewrite.normalize_scoped(
+    term_shape,
+    terms.parse("a(b)"),
+    [Symbol.b],
+    9,
+    Token { symbol: :a },
+    (_, _, _) => :open(Token { symbol: :c }),
+    (_, term, scope) => Term { ..term, symbol: scope.symbol },
+    rewrite.changes_only(),
+  )
+  expect outcome is :finished(tree, 1) and show(tree) == "a(c)"
+}
