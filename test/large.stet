@@ -193,6 +193,40 @@ fn depths_a_step_at_a_time() -> Int {
   total(finished_tree(outcome, million + 1)) - million
 }
 
+// The first replacement differs from the tree only in its leaves, and the second not at all.
+fn steps_to_replace_a_whole_tree(take tree: Node) -> Int {
+  strategy = Strategy<Rule>.top_down(:rule(:leaf_to_two))
+  :finished(changed, _) = rewrite.run(node_shape, tree, strategy, 2 * million, apply) else {
+    panic("the run should have finished")
+  }
+
+  outcome = rewrite.run(
+    node_shape,
+    tree,
+    :repeat(:rule("replace")),
+    9,
+    (_, _) => changed,
+    rewrite.changes_only(),
+  )
+  if outcome is :finished(_, steps) { steps } else { panic("the run should have finished") }
+}
+
+// Each leaf is changed once, and is then returned as it is.
+fn depths_counting_only_changes() -> Int {
+  var outcome = rewrite.normalize_scoped(
+    node_shape,
+    deep_tree(),
+    ["number"],
+    0,
+    1,
+    one_deeper,
+    number_leaf,
+    rewrite.changes_only(),
+  )
+  while outcome is :exhausted(paused) { outcome = paused.resume(1, one_deeper, number_leaf) }
+  total(finished_tree(outcome, million + 1)) - million
+}
+
 fn check<E>(title: Str, expected: Int, work: fn() -> Int fails E) fails E {
   start = Clock.monotonic()
   answer = work()
@@ -230,4 +264,12 @@ fn main() {
   check("scoped, wide", million, leaves_numbered_in_order)
   check("a million closed children", million + 1, total_with_closed_leaves)
   check("a million scoped resumes", million + million * (million + 1) / 2, depths_a_step_at_a_time)
+
+  check("changes only, deep", 1, () => steps_to_replace_a_whole_tree(deep_tree()))
+  check("changes only, wide", 1, () => steps_to_replace_a_whole_tree(wide_tree()))
+  check(
+    "changes only, a million resumes",
+    2 * million + 1 + million * (million + 1) / 2,
+    depths_counting_only_changes,
+  )
 }
