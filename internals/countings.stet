@@ -2,25 +2,42 @@
 
 import ./shapes { Shape }
 
-// The comparison is stored, so that only `changes_only` has to ask more of a user's types. A run
-// and its pauses accept any.
-pub type Counting<Tree: Owned, Head: Owned> {
-  internal are_equal: (fn(Shape<Tree, Head>, Tree, Tree) -> Bool)?,
+// With no comparer, every replacement counts.
+pub type Counting<Tree: Owned, Head: Owned> { internal comparer: Comparer<Tree, Head>? }
+
+// What it takes to compare two trees. These are stored, so that only `changes_only` has to ask for
+// types that can be copied and compared. A run and its pauses accept any.
+internal data Comparer<Tree: Owned, Head: Owned> {
+  copy_tree: fn(Tree) -> Tree,
+  is_same_head: fn(Head, Head) -> Bool,
 }
 
 pub fn every_replacement<Tree: Owned, Head: Owned>() -> Counting<Tree, Head> {
-  Counting { are_equal: none }
+  Counting { comparer: none }
 }
 
 pub fn changes_only<Tree: Owned + Copy, Head: Owned + Equal>() -> Counting<Tree, Head> {
-  Counting { are_equal: shapes.are_equal<Tree, Head> }
+  Counting { comparer: Comparer { copy_tree: copy_of<Tree>, is_same_head: is_same<Head> } }
 }
 
-// Returns a rule's answer for a subtree, or none if that doesn't count.
-pub fn Counting.counted(self, shape: Shape<Tree, Head>, tree: Tree, take answer: Tree?) -> Tree? {
-  if answer is some(replacement) and @are_equal is some(are_equal) {
-    if are_equal(shape, tree, replacement) { return none }
+fn copy_of<T: Owned + Copy>(value: T) -> T { value }
+
+fn is_same<T: Equal>(first: T, second: T) -> Bool { first == second }
+
+// Whether replacing a subtree with this is a rewrite. If not, the rule is taken to have declined.
+// A tree's own `==` would use the call stack, so this takes a copy of each apart instead.
+pub fn Counting.counts(self, shape: Shape<Tree, Head>, tree: Tree, replacement: Tree) -> Bool {
+  comparer = @comparer else return true
+  var lefts: List<Tree> = [comparer.copy_tree(tree)]
+  var rights: List<Tree> = [comparer.copy_tree(replacement)]
+  while lefts.pop() is some(left) and rights.pop() is some(right) {
+    (left_head, left_children) = shape.split(left)
+    (right_head, right_children) = shape.split(right)
+    if not comparer.is_same_head(left_head, right_head) { return true }
+    if left_children.size != right_children.size { return true }
+    lefts.append(left_children)
+    rights.append(right_children)
   }
 
-  answer
+  false
 }

@@ -57,11 +57,7 @@ pub fn Machine.advance<Tree: Owned, Head: Owned, Label: Owned + Copy, E>(
 ) -> Progress<Tree, Head, Label> fails E {
   match @ops[@next] {
     :rules(labels) => {
-      found = first_rewrite(
-        labels,
-        @focus,
-        (label, tree) => @counting.counted(@shape, tree, apply(label, tree)),
-      )
+      found = @first_rewrite(labels, apply)
       @next = programs.finish
       replacement = take found else return :moved(self)
       return :found(self, replacement)
@@ -92,14 +88,14 @@ pub fn Machine.advance<Tree: Owned, Head: Owned, Label: Owned + Copy, E>(
   :moved(self)
 }
 
-fn Parent.with_visited(take self, take child: Tree) -> Parent<Tree, Head> {
+internal fn Parent.with_visited(take self, take child: Tree) -> Parent<Tree, Head> {
   @visited.push(child)
   self
 }
 
 // Returns the next focus, and the op to run on it. That's the next child, or else the parent
 // itself, which is then finished.
-fn Parent.visit_next(
+internal fn Parent.visit_next(
   take self,
   shape: Shape<Tree, Head>,
   edit frames: List<Frame<Tree, Head>>,
@@ -110,14 +106,15 @@ fn Parent.visit_next(
   (child, op)
 }
 
-fn first_rewrite<Tree: Owned, Label: Owned + Copy, E>(
+// This is inline, so that proofs/scoped_moves.stet can follow its loop.
+internal inline fn Machine.first_rewrite<Tree: Owned, Head: Owned, Label: Owned + Copy, E>(
+  self,
   labels: [Label],
-  tree: Tree,
   apply: fn(Label, Tree) -> Tree? fails E,
 ) -> Tree? fails E {
   for label in labels {
-    replacement = apply(label, tree)
-    if replacement is not none { return replacement }
+    replacement = apply(label, @focus) else continue
+    if @counting.counts(@shape, @focus, replacement) { return replacement }
   }
 
   none

@@ -35,22 +35,3 @@ pub fn Shape.join(self, take head: Head, take children: List<Tree>) -> Tree {
   if not unused.last_first.is_empty() { panic("rebuild left some of the node's children unused") }
   node
 }
-
-// Whether two trees have equal heads in the same places. A tree's own `==` would use the call
-// stack, so this takes a copy of each apart instead.
-pub fn are_equal<Tree: Owned + Copy, Head: Owned + Equal>(
-  shape: Shape<Tree, Head>,
-  first: Tree,
-  second: Tree,
-) -> Bool {
-  var lefts: List<Tree> = [first], rights: List<Tree> = [second]
-  while lefts.pop() is some(left) and rights.pop() is some(right) {
-    (left_head, left_children) = shape.split(left)
-    (right_head, right_children) = shape.split(right)
-    if left_head != right_head or left_children.size != right_children.size { return false }
-    lefts.append(left_children)
-    rights.append(right_children)
-  }
-
-  true
-}

@@ -1,9 +1,13 @@
-import ../internals/shapes { are_equal }
+import ../internals/countings
 import ./terms { Symbol, Term, chain, great_depth, parse, term_shape }
 
+fn are_equal(first: Term, second: Term) -> Bool {
+  not countings.changes_only<Term, Symbol>().counts(term_shape, first, second)
+}
+
 test "two trees are equal just when == says so" (first: Term, second: Term) {
-  expect are_equal(term_shape, first, second) == (first == second)
-  expect are_equal(term_shape, first, first)
+  expect are_equal(first, second) == (first == second)
+  expect are_equal(first, first)
 }
 
 test "any one difference in a head, or in where the children are, is seen" {
@@ -11,11 +15,10 @@ test "any one difference in a head, or in where the children are, is seen" {
   other = parse(
     each("c(b(cd)b)", "a(b(dd)b)", "a(b(cc)b)", "a(b(cd)c)", "a(b(dc)b)", "a(b(cd))", "a(b(cdb))")
   )
-  expect not are_equal(term_shape, term, other) and not are_equal(term_shape, other, term)
+  expect not are_equal(term, other) and not are_equal(other, term)
 }
 
 test "very deep trees are compared all the way down" {
   leaf = each(Symbol.b, Symbol.c)
-  expect are_equal(term_shape, chain(:a, great_depth, :b), chain(:a, great_depth, leaf))
-    == (leaf == :b)
+  expect are_equal(chain(:a, great_depth, :b), chain(:a, great_depth, leaf)) == (leaf == :b)
 }

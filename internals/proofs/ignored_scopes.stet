@@ -14,8 +14,9 @@ import ./whole_trees { RuleTable }
 
 // Whether every scope has this table's rules, and no child is closed.
 spec fn ignores_scopes(tables: ScopedTables, table: RuleTable) -> Bool {
-  identical(tables.other_rules, table)
-    and (every _, rules in tables.rules { identical(rules, table) })
+  identical(tables.other_rules, table.answers)
+    and tables.is_changes_only == table.is_changes_only
+    and (every _, rules in tables.rules { identical(rules, table.answers) })
     and every _, place in tables.places { place is :open(_) }
 }
 

@@ -3,7 +3,7 @@
 import ./settings { Setting, child_setting, rules_of }
 import ./strategies { IntStrategy, size_of }
 import ./terms { Term, node_count }
-import ./whole_trees { RuleTable, apply }
+import ./whole_trees { RuleTable, rewrite_by }
 
 // What stays the same while a strategy runs on one subtree.
 pub spec data Context { setting: Setting, budget: Int }
@@ -56,8 +56,8 @@ pub spec fn try_rules(context: Context, labels: [Int], state: State) -> State {
 }
 
 pub spec fn first_replacement(table: RuleTable, labels: [Int], term: Term) -> Term? {
-  at = labels.find_where(label => apply(table, label, term) is not none) else return none
-  apply(table, labels[at], term)
+  at = labels.find_where(label => rewrite_by(table, label, term) is not none) else return none
+  rewrite_by(table, labels[at], term)
 }
 
 // Runs each of the parts, starting at `from`.

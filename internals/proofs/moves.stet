@@ -4,7 +4,9 @@ import ../programs { finish }
 import ./compilation { is_ordered }
 import ./meanings { first_replacement }
 import ./terms { Term }
-import ./whole_trees { RuleTable, TermFrame, TermMachine, around, is_well_formed }
+import ./whole_trees {
+  Answers, RuleTable, TermFrame, TermMachine, around, is_well_formed, table_for,
+}
 
 pub type TermProgress = Progress<Term, Int, Int>
 
@@ -46,6 +48,8 @@ pub spec fn is_move(machine: TermMachine, next: TermMachine) -> Bool {
   if not (is_runnable(next) and next.ops == machine.ops and next.steps == machine.steps) {
     return false
   }
+
+  if next.counting != machine.counting { return false }
 
   frames = machine.frames
   current = machine.ops.get(machine.next) else return false
@@ -99,16 +103,20 @@ pub spec fn outer_frames(machine: TermMachine) -> [TermFrame] {
   machine.frames[..max(machine.frames.size - 1, 0)]
 }
 
-pub fn advance(table: RuleTable, take machine: TermMachine) -> TermProgress {
+pub fn advance(answers: Answers, take machine: TermMachine) -> TermProgress {
   proved require is_runnable(machine)
-  claim is_progress(table, machine, result)
+  claim same as whole_trees.advance
+  claim is_progress(table_for(machine, answers), machine, result)
 
   spec before = machine
-  progress = whole_trees.advance(table, machine)
+  progress = whole_trees.annotated_advance(answers, machine)
   proof if progress is :moved(next) {
     op = before.ops[before.next]
     prove is_runnable(next)
-    prove if op is :rules(_) { is_move(before, next) and offer(table, before) is none }
+    prove if op is :rules(_) {
+      is_move(before, next) and offer(table_for(before, answers), before) is none
+    }
+
     prove if op is :branch(_) { is_move(before, next) }
     prove if op is :children(_) { is_move(before, next) }
     prove if op is :finish and before.frames.last() is some(:branch(_, _)) { is_move(before, next) }

@@ -12,7 +12,7 @@ import ./scoped_outcomes { ScopedTermOutcome, ScopedTermPaused, is_scoped_pause_
 import ./settings { ScopedTables, Setting, child_setting, rules_of }
 import ./strategies { IntStrategy, labels_of, size_of }
 import ./terms { Term, fits, node_count }
-import ./whole_trees { RuleTable, apply }
+import ./whole_trees { RuleTable, rewrite_by }
 
 // Whether every label declines every open subtree, in its own setting.
 spec fn is_normal(setting: Setting, labels: [Int], term: Term) -> Bool {
@@ -24,7 +24,7 @@ spec fn is_normal(setting: Setting, labels: [Int], term: Term) -> Bool {
 
 spec fn all_decline(setting: Setting, labels: [Int], term: Term) -> Bool {
   every label in labels {
-    if fits(label) { apply(rules_of(setting), label, term) is none }
+    if fits(label) { rewrite_by(rules_of(setting), label, term) is none }
   }
 }
 

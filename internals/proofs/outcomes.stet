@@ -7,11 +7,12 @@ import ./compilation { IntProgram, annotated_compile, is_compiled }
 import ./destinations {
   destination, destination_after, exhausted_destination, progress_keeps_destination,
 }
+import ./equality { counting_for }
 import ./meanings { Context, State, interpret }
 import ./moves { is_runnable }
 import ./op_meanings { ops_follow_strategy }
 import ./rewrites { TermOutcome, TermPaused }
-import ./settings { Setting }
+import ./settings { Setting, counts_as }
 import ./strategies { IntStrategy }
 import ./terms { Term, add_to_count, term_shape }
 import ./whole_trees { RuleTable, TermMachine, machine_tree }
@@ -58,7 +59,7 @@ pub spec fn is_pause_of(
   strategy: IntStrategy,
   paused: TermPaused,
 ) -> Bool {
-  is_runnable(paused.machine) and every total: Total {
+  is_runnable(paused.machine) and counts_as(setting, paused.machine) and every total: Total {
     if total.budget >= paused.machine.steps {
       destination_after(
         Context { setting, budget: total.budget },
@@ -75,7 +76,7 @@ pub spec fn is_on_course(
   strategy: IntStrategy,
   machine: TermMachine,
 ) -> Bool {
-  is_runnable(machine) and every total: Total {
+  is_runnable(machine) and counts_as(setting, machine) and every total: Total {
     if total.budget >= machine.steps {
       destination(Context { setting, budget: total.budget }, machine)
         == meaning(setting, origin, strategy, total.budget)
@@ -199,7 +200,7 @@ pub fn new_machine(
   proved require is_compiled(program, strategy)
   claim is_on_course(setting, term, strategy, result) and result.steps == 0
 
-  machine = Machine.new(term_shape, term, program, rewrite.every_replacement())
+  machine = Machine.new(term_shape, term, program, counting_for(setting.is_changes_only()))
   prove every total: Total {
     destination(Context { setting, budget: total.budget }, machine)
       == meaning(setting, term, strategy, total.budget)
@@ -237,7 +238,7 @@ fn exact_spend(
     decreases (left, work_left(machine))
 
     spec before = machine
-    progress = moves.advance(table, machine)
+    progress = moves.advance(table.answers, machine)
     prove every total: Total {
       destinations.keeps_destination(
         Context { setting: :plain(table), budget: total.budget },

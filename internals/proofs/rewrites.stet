@@ -5,11 +5,13 @@ import ../machines { Machine }
 import ../programs
 import ../runs { Paused }
 import ./compilation { annotated_compile, uses_labels_of }
-import ./settings { Setting, child_setting, rules_of, setting_at }
+import ./equality { counting_for }
+import ./settings { Setting, child_setting, counts_as, rules_of, setting_at }
 import ./strategies { IntStrategy, labels_of }
 import ./terms { Term, term_shape }
 import ./whole_trees {
-  RuleTable, TermFrame, TermMachine, apply, around, is_well_formed, machine_tree, whole_tree,
+  RuleTable, TermFrame, TermMachine, apply, around, is_well_formed, machine_tree, rewrite_by,
+  whole_tree,
 }
 
 pub type TermOutcome = Outcome<Term, Int, Int>
@@ -23,7 +25,8 @@ pub spec fn some_rule_gives(
   replacement: Term,
 ) -> Bool {
   any label: Int {
-    labels_of(strategy).has(label) and apply(rules_of(setting), label, term) == some(replacement)
+    labels_of(strategy).has(label)
+      and rewrite_by(rules_of(setting), label, term) == some(replacement)
   }
 }
 
@@ -115,6 +118,7 @@ pub spec fn is_on_the_way(
   machine: TermMachine,
 ) -> Bool {
   is_well_formed(machine)
+    and counts_as(setting, machine)
     and uses_labels_of(machine.ops, strategy)
     and is_reached(setting, strategy, origin, machine_tree(machine), machine.steps)
 }
@@ -128,7 +132,14 @@ pub spec fn keeps_to(outcome: TermOutcome, limit: Int) -> Bool {
 }
 
 pub fn run(table: RuleTable, term: Term, strategy: IntStrategy, budget: Budget) -> TermOutcome {
-  rewrite.run(term_shape, term, strategy, budget, (label, subtree) => apply(table, label, subtree))
+  rewrite.run(
+    term_shape,
+    term,
+    strategy,
+    budget,
+    (label, subtree) => apply(table.answers, label, subtree),
+    counting_for(table.is_changes_only),
+  )
 }
 
 pub fn annotated_run(
@@ -144,7 +155,7 @@ pub fn annotated_run(
   proof reached_at_once(:plain(table), strategy, term)
   annotated_spend(
     table,
-    Machine.new(term_shape, term, annotated_compile(strategy), rewrite.every_replacement()),
+    Machine.new(term_shape, term, annotated_compile(strategy), counting_for(table.is_changes_only)),
     budget,
     term,
     strategy,
@@ -152,9 +163,14 @@ pub fn annotated_run(
 }
 
 pub fn normalize(table: RuleTable, term: Term, labels: [Int], budget: Budget) -> TermOutcome {
-  rewrite.normalize(term_shape, term, labels, budget, (label, subtree) => {
-    apply(table, label, subtree)
-  })
+  rewrite.normalize(
+    term_shape,
+    term,
+    labels,
+    budget,
+    (label, subtree) => apply(table.answers, label, subtree),
+    counting_for(table.is_changes_only),
+  )
 }
 
 // Normalising is a run like any other, so what's proved of those holds of it too.
@@ -172,7 +188,7 @@ pub fn legitimate_normalize(
   proof reached_at_once(:plain(table), strategy, term)
   annotated_spend(
     table,
-    Machine.new(term_shape, term, programs.normalizer(labels), rewrite.every_replacement()),
+    Machine.new(term_shape, term, programs.normalizer(labels), counting_for(table.is_changes_only)),
     budget,
     term,
     strategy,
@@ -180,7 +196,7 @@ pub fn legitimate_normalize(
 }
 
 pub fn resume(table: RuleTable, take paused: TermPaused, budget: Budget) -> TermOutcome {
-  paused.resume(budget, (label, subtree) => apply(table, label, subtree))
+  paused.resume(budget, (label, subtree) => apply(table.answers, label, subtree))
 }
 
 pub fn annotated_resume(
@@ -220,7 +236,7 @@ pub proof fn paused_steps_are_the_machines(paused: TermPaused) {
 }
 
 pub fn spend(table: RuleTable, take start: TermMachine, budget: Budget) -> TermOutcome {
-  runs.spend(start, budget, (label, subtree) => apply(table, label, subtree))
+  runs.spend(start, budget, (label, subtree) => apply(table.answers, label, subtree))
 }
 
 pub fn annotated_spend(
@@ -243,7 +259,7 @@ pub fn annotated_spend(
     invariant is_on_the_way(setting, strategy, origin, machine)
     invariant left >= 0 and machine.steps + left == limit
 
-    match take whole_trees.advance(table, machine) {
+    match take whole_trees.annotated_advance(table.answers, machine) {
       :moved(moved) => machine = moved
       :found(ready, replacement) => {
         machine = ready

@@ -4,7 +4,7 @@ import ../machines { Machine }
 import ../programs { finish }
 import ../scopes { Scopes }
 import ./moves { TermProgress, is_progress, is_runnable, outer_frames }
-import ./settings { ScopedTables, Setting, place_of, rules_in, rules_of, setting_at }
+import ./settings { ScopedTables, Setting, counts_as, place_of, rules_in, rules_of, setting_at }
 import ./terms { Term }
 import ./whole_trees { TermFrame, TermMachine, apply }
 
@@ -92,6 +92,7 @@ pub fn annotated_advance(
   take machine: TermMachine,
 ) -> TermProgress {
   proved require is_runnable(machine), follows(tables, scopes, machine)
+  proved require counts_as(:scoped(tables, scopes.root), machine)
   claim same as advance
   claim scopes.root == old scopes.root
   claim if result is :moved(next) | :found(next, _) { follows(tables, scopes, next) }

@@ -7,6 +7,7 @@ import ../scoped_runs { ScopedPaused }
 import ../scopes { Scopes }
 import ./compilation { annotated_compile }
 import ./destinations { keeps_destination, progress_keeps_destination }
+import ./equality { counting_for }
 import ./meanings { Context }
 import ./moves { TermProgress, is_runnable }
 import ./outcomes {
@@ -73,6 +74,7 @@ pub fn run(
     start,
     (scope, head, left) => place_of(tables, scope, head, left),
     (label, subtree, scope) => apply_scoped(tables, label, subtree, scope),
+    counting_for(tables.is_changes_only),
   )
 }
 
@@ -109,6 +111,7 @@ pub fn normalize(
     start,
     (scope, head, left) => place_of(tables, scope, head, left),
     (label, subtree, scope) => apply_scoped(tables, label, subtree, scope),
+    counting_for(tables.is_changes_only),
   )
 }
 
@@ -255,7 +258,7 @@ proof fn stays_on_course(root: Setting, machine: TermMachine, progress: TermProg
   }
 
   claim if progress is :moved(next) | :found(next, _) {
-    is_runnable(next) and next.steps == machine.steps
+    is_runnable(next) and next.steps == machine.steps and next.counting == machine.counting
   }
 
   claim if progress is :moved(next) { work_left(next) < work_left(machine) }

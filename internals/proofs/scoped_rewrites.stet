@@ -7,6 +7,7 @@ import ../runs { Paused }
 import ../scoped_runs { ScopedPaused }
 import ../scopes { Scopes }
 import ./compilation { annotated_compile }
+import ./equality { counting_for }
 import ./moves { TermProgress, is_runnable }
 import ./rewrites {
   is_legitimate, is_legitimate_pause, is_on_the_way, keeps_to, make_rewrite, reached_at_once,
@@ -44,7 +45,8 @@ pub fn legitimate_run(
   claim keeps_to(unscoped(result), budget)
 
   proof reached_at_once(:scoped(tables, start), strategy, term)
-  machine = Machine.new(term_shape, term, annotated_compile(strategy), rewrite.every_replacement())
+  machine =
+    Machine.new(term_shape, term, annotated_compile(strategy), counting_for(tables.is_changes_only))
   legitimate_spend(tables, machine, Scopes { root: start }, budget, term, strategy)
 }
 
@@ -61,7 +63,8 @@ pub fn legitimate_normalize(
 
   strategy = IntStrategy.innermost(:rules(labels))
   proof reached_at_once(:scoped(tables, start), strategy, term)
-  machine = Machine.new(term_shape, term, programs.normalizer(labels), rewrite.every_replacement())
+  machine =
+    Machine.new(term_shape, term, programs.normalizer(labels), counting_for(tables.is_changes_only))
   legitimate_spend(tables, machine, Scopes { root: start }, budget, term, strategy)
 }
 

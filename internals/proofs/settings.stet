@@ -1,34 +1,52 @@
 // Defines what holds at each place in a tree: which rules apply there, and whether it's closed.
 // Plain and scoped runs share their other proofs, and differ only in the root's setting.
 import rewrite { Place }
+import ./equality { counting_for }
 import ./terms { Term }
-import ./whole_trees { RuleTable, TermFrame }
+import ./whole_trees { Answers, RuleTable, TermFrame, TermMachine }
 
 // Stands in for a scope function and for scoped rules. A scope is an Int.
 pub data ScopedTables {
   // By the parent's scope, and the parent with only the children that are to the left. A child
   // that isn't here has its parent's scope.
   places: Map<(Int, Term), Place<Int>>,
-  rules: Map<Int, RuleTable>,  // By scope.
-  other_rules: RuleTable,      // For each scope that isn't in `rules`.
+  rules: Map<Int, Answers>,  // By scope.
+  other_rules: Answers,      // For each scope that isn't in `rules`.
+  is_changes_only: Bool,
 }
 
 pub fn place_of(tables: ScopedTables, scope: Int, head: Int, left: [Term]) -> Place<Int> {
   tables.places.get((scope, Term { symbol: head, children: left })) else :open(scope)
 }
 
-pub fn rules_in(tables: ScopedTables, scope: Int) -> read RuleTable {
+pub fn rules_in(tables: ScopedTables, scope: Int) -> read Answers {
   tables.rules.get(scope) else tables.other_rules
 }
 
 pub type Setting = plain(RuleTable) | scoped(ScopedTables, Int) | closed
 
+pub fn Setting.is_changes_only(self) -> Bool {
+  match self {
+    :plain(table) => table.is_changes_only
+    :scoped(tables, _) => tables.is_changes_only
+    :closed => false
+  }
+}
+
 pub spec fn rules_of(setting: Setting) -> RuleTable {
   match setting {
     :plain(table) => table
-    :scoped(tables, scope) => rules_in(tables, scope)
-    :closed => RuleTable()
+    :scoped(tables, scope) => RuleTable {
+      answers: rules_in(tables, scope),
+      is_changes_only: tables.is_changes_only,
+    }
+    :closed => RuleTable { answers: Answers(), is_changes_only: false }
   }
+}
+
+// Whether a machine counts what a run in this setting was asked to.
+pub spec fn counts_as(root: Setting, machine: TermMachine) -> Bool {
+  machine.counting == counting_for(root.is_changes_only())
 }
 
 // The setting of a node's child number `at`, given the node's own.

@@ -4,7 +4,13 @@
 // would be true of a real one that never did. Here it's claimed the other way round: whenever the
 // annotated function returns, so does the real one.
 import rewrite { Budget, TooManyNodes }
+import ../machines { Machine }
+import ../runs
+import ../scoped_runs
+import ../scopes { Scopes }
 import ./borrowed_folds { NodeTable, annotated_fold_borrowed }
+import ./compilation { annotated_compile }
+import ./equality { counting_for }
 import ./folds { CombineTable, annotated_fold }
 import ./outcomes { exact_normalize, exact_resume, exact_run, is_pause_of }
 import ./rewrites { TermOutcome, TermPaused, annotated_paused_tree }
@@ -34,16 +40,39 @@ pub fn unfold(table: GrowTable, root: Int, max_nodes: Int) -> Term fails TooMany
   unfolds.unfold(table, root, max_nodes)
 }
 
-pub fn run(table: RuleTable, term: Term, strategy: IntStrategy, budget: Budget) -> TermOutcome {
+// A run is carried over in two halves: first its machine, and then its compiler.
+fn run_machine(table: RuleTable, term: Term, strategy: IntStrategy, budget: Budget) -> TermOutcome {
   claim same as exact_run
 
-  rewrite.run(term_shape, term, strategy, budget, (label, subtree) => apply(table, label, subtree))
+  machine =
+    Machine.new(term_shape, term, annotated_compile(strategy), counting_for(table.is_changes_only))
+  runs.spend(machine, budget, (label, subtree) => apply(table.answers, label, subtree))
+}
+
+pub fn run(table: RuleTable, term: Term, strategy: IntStrategy, budget: Budget) -> TermOutcome {
+  claim same as run_machine
+
+  rewrite.run(
+    term_shape,
+    term,
+    strategy,
+    budget,
+    (label, subtree) => apply(table.answers, label, subtree),
+    counting_for(table.is_changes_only),
+  )
 }
 
 pub fn normalize(table: RuleTable, term: Term, labels: [Int], budget: Budget) -> TermOutcome {
   claim same as exact_normalize
 
-  rewrites.normalize(table, term, labels, budget)
+  rewrite.normalize(
+    term_shape,
+    term,
+    labels,
+    budget,
+    (label, subtree) => apply(table.answers, label, subtree),
+    counting_for(table.is_changes_only),
+  )
 }
 
 pub fn resume(
@@ -56,7 +85,7 @@ pub fn resume(
   proved require is_pause_of(:plain(table), origin, strategy, paused)
   claim same as exact_resume
 
-  rewrites.resume(table, paused, budget)
+  paused.resume(budget, (label, subtree) => apply(table.answers, label, subtree))
 }
 
 pub fn paused_tree(
@@ -71,7 +100,7 @@ pub fn paused_tree(
   paused.tree()
 }
 
-pub fn run_scoped(
+fn run_scoped_machine(
   tables: ScopedTables,
   term: Term,
   strategy: IntStrategy,
@@ -79,6 +108,29 @@ pub fn run_scoped(
   start: Int,
 ) -> ScopedTermOutcome {
   claim same as scoped_outcomes.exact_run
+
+  scoped_runs.spend(
+    Machine.new(
+      term_shape,
+      term,
+      annotated_compile(strategy),
+      counting_for(tables.is_changes_only),
+    ),
+    Scopes { root: start },
+    budget,
+    (scope, head, left) => place_of(tables, scope, head, left),
+    (label, subtree, scope) => apply_scoped(tables, label, subtree, scope),
+  )
+}
+
+pub fn run_scoped(
+  tables: ScopedTables,
+  term: Term,
+  strategy: IntStrategy,
+  budget: Budget,
+  start: Int,
+) -> ScopedTermOutcome {
+  claim same as run_scoped_machine
 
   rewrite.run_scoped(
     term_shape,
@@ -88,6 +140,7 @@ pub fn run_scoped(
     start,
     (scope, head, left) => place_of(tables, scope, head, left),
     (label, subtree, scope) => apply_scoped(tables, label, subtree, scope),
+    counting_for(tables.is_changes_only),
   )
 }
 
@@ -108,6 +161,7 @@ pub fn normalize_scoped(
     start,
     (scope, head, left) => place_of(tables, scope, head, left),
     (label, subtree, scope) => apply_scoped(tables, label, subtree, scope),
+    counting_for(tables.is_changes_only),
   )
 }
 

@@ -1,14 +1,30 @@
 // Defines the whole tree that a machine stands for, and proves that only a rewrite changes it.
 import ../machines { Frame, Machine, Parent, Progress }
+import ../programs
+import ./equality { annotated_counts, counting_for, is_counting }
 import ./terms { Term, term_shape }
 
 pub type TermMachine = Machine<Term, Int, Int>
 pub type TermFrame = Frame<Term, Int>
 
 // Gives the replacement for a label and a subtree. A rule declines whatever isn't here.
-pub type RuleTable = Map<(Int, Term), Term>
+pub type Answers = Map<(Int, Term), Term>
 
-pub fn apply(table: RuleTable, label: Int, term: Term) -> Term? { table.get((label, term)) }
+pub fn apply(answers: Answers, label: Int, term: Term) -> Term? { answers.get((label, term)) }
+
+// A run's rules, and whether it was asked to count only changes.
+pub data RuleTable { answers: Answers, is_changes_only: Bool }
+
+// The rewrite that a rule makes, if it applies.
+pub spec fn rewrite_by(table: RuleTable, label: Int, term: Term) -> Term? {
+  answer = apply(table.answers, label, term)
+  if table.is_changes_only and answer == some(term) { none } else { answer }
+}
+
+// The table that a machine follows, when its rules give these answers.
+pub spec fn table_for(machine: TermMachine, answers: Answers) -> RuleTable {
+  RuleTable { answers, is_changes_only: machine.counting == counting_for(true) }
+}
 
 pub spec fn machine_tree(machine: TermMachine) -> Term { whole_tree(machine.frames, machine.focus) }
 
@@ -30,7 +46,7 @@ pub spec fn children_of(parent: Parent<Term, Int>, child: Term) -> [Term] {
 
 // A machine only ever splits real nodes, whose children fit in a list.
 pub spec fn is_well_formed(machine: TermMachine) -> Bool {
-  machine.shape == term_shape and every frame in machine.frames {
+  machine.shape == term_shape and is_counting(machine.counting) and every frame in machine.frames {
     if frame is :parent(parent) { parent.visited.size + parent.waiting.size < 1 << 48 }
   }
 }
@@ -40,22 +56,89 @@ spec fn is_same_tree(next: TermMachine, before: TermMachine) -> Bool {
     and machine_tree(next) == machine_tree(before)
     and next.steps == before.steps
     and next.ops == before.ops
+    and next.counting == before.counting
 }
 
-pub fn advance(table: RuleTable, take machine: TermMachine) -> Progress<Term, Int, Int> {
+fn first_rewrite(answers: Answers, machine: TermMachine, labels: [Int]) -> Term? {
   proved require is_well_formed(machine)
+
+  machine.first_rewrite(labels, (label, term) => apply(answers, label, term))
+}
+
+fn annotated_first_rewrite(answers: Answers, machine: TermMachine, labels: [Int]) -> Term? {
+  proved require is_well_formed(machine)
+  claim same as first_rewrite
+
+  for label in labels {
+    replacement = apply(answers, label, machine.focus) else continue
+    if annotated_counts(machine.counting, machine.focus, replacement) { return replacement }
+  }
+
+  none
+}
+
+pub fn advance(answers: Answers, take machine: TermMachine) -> Progress<Term, Int, Int> {
+  proved require is_well_formed(machine)
+
+  machine.advance((label, term) => apply(answers, label, term))
+}
+
+// This repeats `Machine.advance`, because that leads to the loop that compares two trees.
+pub fn annotated_advance(answers: Answers, take machine: TermMachine) -> Progress<Term, Int, Int> {
+  proved require is_well_formed(machine)
+  claim same as advance
   claim match result {
     :moved(next) => is_same_tree(next, machine)
     :found(next, replacement) => {
       is_same_tree(next, machine)
         and machine.ops[machine.next] is :rules(labels)
-        and any label in labels { apply(table, label, next.focus) == some(replacement) }
+        and any label in labels {
+          rewrite_by(table_for(machine, answers), label, next.focus) == some(replacement)
+        }
     }
     :finished(tree, steps) => tree == machine_tree(machine) and steps == machine.steps
   }
 
   spec before = machine
-  progress = machine.advance((label, term) => apply(table, label, term))
+  progress: Progress<Term, Int, Int> = match machine.ops[machine.next] {
+    :rules(labels) => {
+      found = annotated_first_rewrite(answers, machine, labels)
+      machine.next = programs.finish
+      replacement = take found else return :moved(machine)
+      return :found(machine, replacement)
+    }
+    :branch(branch) => {
+      machine.frames.push(:branch(branch, machine.steps))
+      machine.next = branch.first
+      :moved(machine)
+    }
+    :children(op) => {
+      (head, children) = machine.shape.split(take machine.focus)
+      var parent = Parent<Term, Int> { op, head, visited: [], waiting: children }
+      parent.waiting.reverse()
+      (machine.focus, machine.next) = parent.visit_next(machine.shape, edit machine.frames)
+      :moved(machine)
+    }
+    :finish => {
+      frame = machine.frames.pop() else return :finished(take machine.focus, machine.steps)
+      match take frame {
+        :branch(branch, steps_before) => {
+          machine.next = if machine.steps > steps_before {
+            branch.if_rewritten
+          } else {
+            branch.otherwise
+          }
+        }
+        :parent(parent) => {
+          (machine.focus, machine.next) =
+            parent.with_visited(take machine.focus).visit_next(machine.shape, edit machine.frames)
+        }
+      }
+
+      :moved(machine)
+    }
+  }
+
   proof {
     op = before.ops[before.next]
 
