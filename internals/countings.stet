@@ -24,16 +24,20 @@ fn copy_of<T: Owned + Copy>(value: T) -> T { value }
 
 fn is_same<T: Equal>(first: T, second: T) -> Bool { first == second }
 
-// Whether replacing a subtree with this is a rewrite. If not, the rule is taken to have declined.
+// Whether a replacement differs from its subtree, in some head or some node's number of children.
 // A tree's own `==` would use the call stack, so this takes a copy of each apart instead.
-pub fn Counting.counts(self, shape: Shape<Tree, Head>, tree: Tree, replacement: Tree) -> Bool {
-  comparer = @comparer else return true
-  var lefts: List<Tree> = [comparer.copy_tree(tree)]
-  var rights: List<Tree> = [comparer.copy_tree(replacement)]
+internal fn Comparer.is_change(
+  self,
+  shape: Shape<Tree, Head>,
+  tree: Tree,
+  replacement: Tree,
+) -> Bool {
+  var lefts: List<Tree> = [@copy_tree(tree)]
+  var rights: List<Tree> = [@copy_tree(replacement)]
   while lefts.pop() is some(left) and rights.pop() is some(right) {
     (left_head, left_children) = shape.split(left)
     (right_head, right_children) = shape.split(right)
-    if not comparer.is_same_head(left_head, right_head) { return true }
+    if not @is_same_head(left_head, right_head) { return true }
     if left_children.size != right_children.size { return true }
     lefts.append(left_children)
     rights.append(right_children)

@@ -106,7 +106,8 @@ internal fn Parent.visit_next(
   (child, op)
 }
 
-// This is inline, so that proofs/scoped_moves.stet can follow its loop.
+// A replacement that doesn't count is dropped, as if its rule had declined. This is inline, so that
+// proofs/scoped_moves.stet can follow its loop.
 internal inline fn Machine.first_rewrite<Tree: Owned, Head: Owned, Label: Owned + Copy, E>(
   self,
   labels: [Label],
@@ -114,7 +115,8 @@ internal inline fn Machine.first_rewrite<Tree: Owned, Head: Owned, Label: Owned 
 ) -> Tree? fails E {
   for label in labels {
     replacement = apply(label, @focus) else continue
-    if @counting.counts(@shape, @focus, replacement) { return replacement }
+    comparer = @counting.comparer else return replacement
+    if comparer.is_change(@shape, @focus, replacement) { return replacement }
   }
 
   none

@@ -1,8 +1,10 @@
-import ../internals/countings
+import rewrite
 import ./terms { Symbol, Term, chain, great_depth, parse, term_shape }
 
+// Whether replacing one with the other takes no step.
 fn are_equal(first: Term, second: Term) -> Bool {
-  not countings.changes_only<Term, Symbol>().counts(term_shape, first, second)
+  outcome = rewrite.run(term_shape, first, :rule(0), 1, (_, _) => second, rewrite.changes_only())
+  outcome is :finished(_, 0)
 }
 
 test "two trees are equal just when == says so" (first: Term, second: Term) {

@@ -1,5 +1,6 @@
 // Proves that comparing two trees by their shape stops, with the answer that `==` gives.
 import rewrite { Counting }
+import ../countings { Comparer }
 import ./terms { Term, node_count, term_shape }
 
 pub fn counting_for(is_changes_only: Bool) -> Counting<Term, Int> {
@@ -11,20 +12,19 @@ pub spec fn is_counting(counting: Counting<Term, Int>) -> Bool {
   counting == counting_for(true) or counting == counting_for(false)
 }
 
-pub fn counts(counting: Counting<Term, Int>, term: Term, replacement: Term) -> Bool {
-  proved require is_counting(counting)
+fn is_change(comparer: Comparer<Term, Int>, term: Term, replacement: Term) -> Bool {
+  proved require counting_for(true).comparer == some(comparer)
 
-  counting.counts(term_shape, term, replacement)
+  comparer.is_change(term_shape, term, replacement)
 }
 
-pub fn annotated_counts(counting: Counting<Term, Int>, term: Term, replacement: Term) -> Bool {
-  proved require is_counting(counting)
-  claim same as counts
+pub fn annotated_is_change(comparer: Comparer<Term, Int>, term: Term, replacement: Term) -> Bool {
+  proved require counting_for(true).comparer == some(comparer)
+  claim same as is_change
   claim terminates
   claim never panics
-  claim result == (counting == counting_for(false) or replacement != term)
+  claim result == (replacement != term)
 
-  comparer = counting.comparer else return true
   var lefts: List<Term> = [comparer.copy_tree(term)]
   var rights: List<Term> = [comparer.copy_tree(replacement)]
   while lefts.pop() is some(left) and rights.pop() is some(right) {

@@ -1,7 +1,7 @@
 // Defines the whole tree that a machine stands for, and proves that only a rewrite changes it.
 import ../machines { Frame, Machine, Parent, Progress }
 import ../programs
-import ./equality { annotated_counts, counting_for, is_counting }
+import ./equality { annotated_is_change, counting_for, is_counting }
 import ./terms { Term, term_shape }
 
 pub type TermMachine = Machine<Term, Int, Int>
@@ -71,7 +71,8 @@ fn annotated_first_rewrite(answers: Answers, machine: TermMachine, labels: [Int]
 
   for label in labels {
     replacement = apply(answers, label, machine.focus) else continue
-    if annotated_counts(machine.counting, machine.focus, replacement) { return replacement }
+    comparer = machine.counting.comparer else return replacement
+    if annotated_is_change(comparer, machine.focus, replacement) { return replacement }
   }
 
   none
