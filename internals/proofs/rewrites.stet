@@ -284,7 +284,14 @@ pub fn make_rewrite(
   claim is_on_the_way(setting, strategy, origin, machine)
   claim machine.steps == old machine.steps + 1
 
+  // Every step of every run is made here, and if the run counts only changes, it changes the tree.
+  claim if setting.is_changes_only() { machine_tree(machine) != machine_tree(old machine) }
+
   proof rewrite_below_frames(setting, strategy, machine.frames, machine.focus, replacement)
+  proof if setting.is_changes_only() {
+    no_rewrite_keeps_a_tree(setting, strategy, machine_tree(machine))
+  }
+
   proof reached_one_more(
     setting,
     strategy,
@@ -294,6 +301,22 @@ pub fn make_rewrite(
     machine.steps,
   )
   machine.rewrite(replacement)
+}
+
+proof fn no_rewrite_keeps_a_tree(setting: Setting, strategy: IntStrategy, term: Term) {
+  require setting.is_changes_only() or setting is :closed
+  claim not is_one_rewrite(setting, strategy, term, term)
+
+  prove every at in 0..term.children.size {
+    not is_one_rewrite(
+      child_setting(setting, term, at),
+      strategy,
+      term.children[at],
+      term.children[at],
+    )
+  } by {
+    no_rewrite_keeps_a_tree(child_setting(setting, term, at), strategy, term.children[at])
+  }
 }
 
 proof fn rewrite_below_frames(
