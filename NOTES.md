@@ -21,4 +21,4 @@ Rules 2, 4 to 6 and 9 to 11 cover scoped runs too. Rules 3, 7 and 8 suppose that
 ## Other rules
 - A paused run has already been given its next replacement. Resuming with another `apply` still makes that rewrite first, as one of its steps, and isn't offered the subtrees that the run has finished with. So rules 3 and 6 are about resuming with the same `apply`.
 - A paused scoped run also keeps the scopes from the root down to that rewrite. Resuming with another scope function doesn't work those out again, or close their places. So rules 3, 6 and 7 are about resuming with the same scope function.
-- When I count only changes, two subtrees are equal if my `split` gives them equal heads, by `==`, and equal children. My tree type's own `==` isn't used. So a head that holds a NaN always counts as changed, and replacing -0.0 by 0.0 never does. Rule 9 means "changes" in that sense.
+- When I count only changes, two subtrees are equal if my `split` gives them equal heads, by `==`, and equal children. My tree type's own `==` isn't used. So a head that holds a NaN always counts as changed, and replacing -0.0 by 0.0 never does. Rule 9 means "changes" in that sense, and rule 2 doesn't cover a head that holds a very deep value of its own.

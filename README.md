@@ -64,6 +64,7 @@ demo/main.stet is a longer program, which also unfolds, resumes a run, tidies ma
 | `run(shape, tree, strategy, budget, apply)` | Rewrites by a strategy, and returns `:finished(tree, steps)` or `:exhausted(paused)`. |
 | `normalize(shape, tree, labels, budget, apply)` | Rewrites until no rule applies anywhere. It's a run of `:innermost(:rules(labels))`. |
 | `run_scoped`, `normalize_scoped` | The same two, with rules that know where they are, and subtrees that are left alone. See Scopes, below. |
+| `changes_only()` | An optional last argument for any of those four, so that a rewrite that changes nothing doesn't count. See Counting only changes, below. |
 | `paused.tree()`, `paused.steps()` | The whole tree as it stands, and the steps taken so far. |
 | `paused.resume(budget, apply)` | Carries on from exactly where the run stopped. Steps are counted from the run's start. |
 
@@ -124,13 +125,34 @@ demo/markup.stet keeps a run out of preformatted text, and in demo/expressions.s
 - **Scopes and closing belong to places.** A replacement has the scope of the place where it's put. A subtree that's moved, or whose ancestor or left sibling changes, gets a fresh answer the next time that a traversal comes to it. That doesn't send a strategy back, so a `:bottom_up` that opens a node's children by renaming it doesn't then visit them.
 - **Resume with the same scope function.** A paused run keeps the scopes from the root down to where it stopped.
 
+## Counting only changes
+Give any run, plain or scoped, `rewrite.changes_only()` as its last argument. A replacement that's equal to the subtree it would replace then counts as declining, so a rule can return its tidied subtree whether or not that needed tidying. With the types above:
+
+```stet
+fn lower_case(_label: Text, expr: Expr) -> Expr? {
+  if expr is :variable(name) { :variable(name.lower_ascii()) } else { none }
+}
+
+fn main() {
+  expr = Expr.add(:variable("x"), :variable("Y"))
+  outcome = rewrite.normalize(shape, expr, ["lower"], 100, lower_case, rewrite.changes_only())
+  if outcome is :finished(tidy, steps) { Console.print("{show(tidy)}, {steps}") }  // (x + y), 1
+}
+```
+- **An equal replacement is dropped.** It costs no step and never exhausts a run. The next rule is tried, and no strategy sees a rewrite. Rules that undo each other still run until the budget is spent.
+- **A paused run remembers,** so `resume` takes nothing more. A new run on `paused.tree()` has to ask again.
+- **Your tree has to be copyable, and its head comparable.** Two subtrees are equal if their heads are, by `==`, and their children are too. The tree's own `==` isn't used, since that could overflow the stack, so keep very deep values out of a head. A head that holds a NaN never equals itself, so its replacement always counts.
+
+The default is `rewrite.every_replacement()`, which asks nothing of your types. Both are values of the type `Counting`.
+
 ## Budgets and costs
-**A step is one rewrite,** even one that returns the same tree. A rule that declines costs nothing. A run is exhausted only when a rule has applied and there's no step left for it, so a budget of 0 asks whether there's anything to do. A negative budget is a panic.
+**A step is one rewrite,** even one that returns the same tree, unless the run counts only changes. A rule that declines costs nothing. A run is exhausted only when a rule has applied and there's no step left for it, so a budget of 0 asks whether there's anything to do. A negative budget is a panic.
 
 **The budget doesn't limit time or memory,** so don't rely on it to contain a strategy from someone you don't trust. A rule that doubles a subtree can fill memory in 40 steps, and a strategy can search for hours without taking one.
 
-The package moves subtrees and never copies them, so a fold, an unfold or one traversal takes linear time: about 0.3 s for two million nodes that are a million deep. These can cost more:
+Unless a run counts only changes, the package moves subtrees and never copies them, so a fold, an unfold or one traversal takes linear time: about 0.3 s for two million nodes that are a million deep. These can cost more:
 - A rule copies the parts of its subtree that it keeps. If those are large, hold children as `Frozen` values, as test/large.stet does.
+- With `changes_only()`, each replacement and its subtree are copied and compared, in time that's proportional to the two, even if they're `Frozen`. So a rule that returns something for every node is quadratic in the tree's depth. Where that matters, have it decline.
 - `:innermost` and `normalize` traverse each replacement again, which is quadratic if most rewrites keep most of a deep tree. With the example's types, 10,000 such rewrites in a tree that's 20,000 deep take 9 s. `:repeat(:bottom_up(s))` also ends only where `s` rewrites nothing, and is faster if a few passes are enough.
 - A traversal inside another runs again on every subtree. Two are quadratic in the tree's depth, and more are worse: 14 nested traversals of a tree that's 14 deep take 4 s. To run one after another, use `:sequence`.
 - A subtree that's shared through `Frozen` is visited once for each place that has it, and a traversal rebuilds each separately, even if it rewrites nothing. So 24 nodes that each hold the one below twice take 2 s and 1 GB.
@@ -159,11 +181,17 @@ For scoped runs, a scope is an Int, the scope function looks its answers up in a
 - With nothing closed and rules that ignore the scope, a scoped run ends as a plain one does.
 - Both calls, and a scoped pause's `resume` and `tree()`, always stop and don't panic, with the same exceptions as above.
 
+All that's said of runs above is proved both with and without `changes_only()`. With it, a label that returns an equal subtree is taken to decline, in the interpreter too. These are proved as well, for plain and scoped runs, and across resumes:
+- Comparing two subtrees gives the answer that `==` does on the proofs' tree.
+- With `changes_only()`, the whole tree after each step differs from the one before it.
+- Such a run ends as one without it would, whose rules declined wherever its own return an equal subtree. That the two make the same calls is only tested.
+
 ## What's only tested
 - That depth doesn't overflow the stack, on trees and strategies that are 200,000 to a million deep. That includes scoped runs, scopes that are as deep, a closure that fails at the bottom, and copying or dropping a paused run.
 - That `fold`, `unfold` and a single traversal, plain or scoped, take linear time.
 - Which calls of `combine`, `grow` and `apply` are made, and in what order, even across resumes. A run's are compared with a second plain interpreter. `grow` is never called once the tree is known to be too large.
 - Which calls a scoped run makes, with what arguments and in what order, even across resumes. They're compared with a plain interpreter that walks down from the root for every scope.
+- Which calls a run that counts only changes makes, plain or scoped and across resumes. They're compared with the same two interpreters. That the comparison takes linear time and doesn't overflow the stack, on trees that are a million deep or wide.
 - Closures that fail, resuming with another `apply` or scope function, and other types of tree and scope.
 
 That `rebuild` takes exactly its children is checked on every call. Nothing checks that it undoes `split`, and one that doesn't changes the tree without a step.
