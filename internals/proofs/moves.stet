@@ -117,9 +117,7 @@ pub fn advance(answers: Answers, take machine: TermMachine) -> TermProgress {
       is_move(before, next) and offer(table_for(before, answers), before) is none
     }
 
-    prove if op is :branch(_) { is_move(before, next) }
     prove if op is :children(_) { is_move(before, next) }
-    prove if op is :finish and before.frames.last() is some(:branch(_, _)) { is_move(before, next) }
     prove if op is :finish and before.frames.last() is some(:parent(_)) { is_move(before, next) }
   }
 

@@ -255,6 +255,7 @@ fn exact_spend(
 
     match take progress {
       :moved(moved) => {
+        // This is why the loop ends, though a move takes no step.
         proof a_move_is_work_done(before, moved)
         machine = moved
       }

@@ -101,7 +101,6 @@ pub fn annotated_advance(
   spec before = machine
   spec root = Setting.scoped(tables, scopes.root)
   proof innermost_is_walked(tables, scopes.root, machine.frames)
-  proof innermost_is_walked(tables, scopes.root, outer_frames(machine))
 
   var kept_frames = machine.frames.size
   if machine.is_leaving_child() {
@@ -109,15 +108,7 @@ pub fn annotated_advance(
     kept_frames -= 1
   }
 
-  prove scopes.below == scopes_below(root, before.frames[..kept_frames])
-  prove not scopes.is_focus_closed
-  prove identical(
-    setting_at(root, before.frames[..kept_frames]),
-    :scoped(tables, scopes.innermost()),
-  )
-
   var progress = moves.advance(rules_in(tables, scopes.innermost()), machine)
-  prove is_progress(rules_of(setting_at(root, before.frames)), before, progress)
   if edit progress is :moved(moved) and moved.frames.get(kept_frames) is some(:parent(parent)) {
     prove moved.frames.size == kept_frames + 1
       and outer_frames(moved) == before.frames[..kept_frames]

@@ -224,6 +224,8 @@ fn exact_spend(
   var machine = start, left = budget
   loop {
     invariant is_on_course(root, origin, strategy, machine)
+
+    // The scopes are always those that a walk down from the root would give.
     invariant scopes.root == first and follows(tables, scopes, machine)
     invariant left >= 0 and machine.steps + left == limit
     decreases (left, work_left(machine))
