@@ -141,7 +141,8 @@ fn main() {
 ```
 - **An equal replacement is dropped.** It costs no step and never exhausts a run. The next rule is tried, and no strategy sees a rewrite. Rules that undo each other still run until the budget is spent.
 - **A paused run remembers,** so `resume` takes nothing more. A new run on `paused.tree()` has to ask again.
-- **Your tree has to be copyable, and its head comparable.** Two subtrees are equal if their heads are, by `==`, and their children are too. The tree's own `==` isn't used, since that could overflow the stack, so keep very deep values out of a head. A head that holds a NaN never equals itself, so its replacement always counts.
+- **Your tree has to be copyable, and its head comparable.** Two subtrees are equal if their heads are, by `==`, and their children are too. The tree's own `==` isn't used, since that could overflow the stack, so keep very deep values out of a head.
+- **The heads' `==` decides what a change is.** It ignores a zero's sign and the order of a Map or a Set, so a replacement that only sorts a Map is dropped. A NaN never equals itself, so returning a subtree that has one anywhere inside always counts, and can spend the whole budget.
 
 The default is `rewrite.every_replacement()`, which asks nothing of your types. Both are values of the type `Counting`.
 
@@ -162,29 +163,33 @@ Unless a run counts only changes, the package moves subtrees and never copies th
 Stet's own `==`, hashing and printing of a recursive value do use the call stack, so on a very deep tree use a fold instead.
 
 ## What's proved
-The proofs, in internals/proofs/, are about one tree type, which has an Int and any number of children at each node. They cover any tree, strategy and budget, with `combine`, `grow` and `apply` looking their answers up in any table. So those never fail or panic, depend only on their arguments, and stay the same when a run is resumed. Memory is taken not to run out.
+The proofs, in internals/proofs/, are about one tree type, which has an Int and any number of children at each node. Labels and scopes are Ints too. They cover every such tree, every strategy and every budget from 0 up, and they suppose that:
+- `split` and `rebuild` undo each other.
+- Your other functions always return, depend only on their arguments, and stay the same when a run is resumed.
+- Memory doesn't run out, and no count of steps, nodes or a strategy's parts reaches 2^63.
+
+They're about what a call returns. Which calls it makes of your functions, how long it takes, and that it doesn't overflow the stack are only tested.
+
+**Folds and unfolds**
+- They always stop, and don't panic.
 - `fold` and `fold_borrowed` give the answer of ordinary recursion.
 - A tree from `unfold` is the one that ordinary recursion grows, and has at most `max_nodes` nodes. It fails with `TooManyNodes` only if that tree is larger, or grows forever.
-- `run` and `normalize` end just as a plain recursive interpreter does: finished or exhausted alike, with the same tree and steps. That interpreter, in meanings.stet, is the table of strategies above.
-- A run that's resumed any number of times ends as one run with the sum of its budgets does.
-- The tree from `run`, `normalize` or `resume`, finished or exhausted, can be reached from the original by exactly the reported number of rewrites. Each replaces one subtree with what `apply` gives for it, under a label that the strategy names.
-- A run never takes more steps than its budget. It's exhausted only if it has taken them all and one of those labels still applies somewhere.
-- When `normalize` finishes, at once or after any number of resumes, every one of its labels declines every subtree. So does every label in `s`, however `s` is composed, when a run of `:innermost(s)`, `:repeat(:bottom_up(s))` or `:repeat(:top_down(s))` finishes.
-- Both folds, `unfold`, `run`, `normalize`, `resume` and `paused.tree()` always stop, and don't panic. That leaves out the stack's depth, and a call whose count of steps, nodes or a strategy's parts would reach 2^63. It doesn't say how long they take.
-- Taking some or all of a node's children by `next`, and then the others by `rest`, gives the same children in the same order as `rest` alone, which is what the proofs' `rebuild` uses.
 
-For scoped runs, a scope is an Int, the scope function looks its answers up in any table too, and `apply` may have different answers in each scope.
-- `run_scoped` and `normalize_scoped` end just as that interpreter does, when it asks for each child's place on coming to it, and passes over closed ones. One that's resumed ends as one run with the sum of its budgets does.
-- The tree, finished or exhausted, can be reached from the original by exactly the reported number of rewrites. Each replaces an open subtree with what `apply` gives for it, in the scope that's found by walking down from the root of the tree as it then stands. Which other subtrees and scopes are offered to rules, without changing the result, is only tested.
-- A scoped run never takes more steps than its budget. It's exhausted only if it has taken them all and one of its labels still applies in an open place.
-- When `normalize_scoped` finishes, at once or after any number of resumes, every one of its labels declines every open subtree in its scope. That also holds for `:innermost(s)` and the two repeated traversals.
+**Runs and normalisations,** plain or scoped, with or without `changes_only()`, and after any number of resumes. Here a rule *applies* to a subtree if that subtree is open and the rule returns a replacement for it. Its scope is the one that's found by walking down from the root of the tree as it then stands. In a plain run, every subtree is open. With `changes_only()`, a rule that returns an equal subtree doesn't apply.
+- They always stop, and don't panic. The same goes for `resume` and `paused.tree()`.
+- A run ends as the table of strategies says: finished or exhausted, with the same tree and steps. meanings.stet has that table as a plain recursive interpreter.
+- A run that's resumed ends as one run with the sum of its budgets does.
+- The tree, finished or exhausted, can be reached from the original by exactly the reported number of rewrites. Each is made by one of the strategy's rules, where that rule applies.
+- A run never takes more steps than its budget. It's exhausted only if it has taken them all and one of its rules still applies somewhere.
+- When a normalisation finishes, none of its rules applies anywhere. That also holds for `:innermost(s)`, `:repeat(:bottom_up(s))` and `:repeat(:top_down(s))`, whatever `s` is.
 - With nothing closed and rules that ignore the scope, a scoped run ends as a plain one does.
-- Both calls, and a scoped pause's `resume` and `tree()`, always stop and don't panic, with the same exceptions as above.
 
-All that's said of runs above is proved both with and without `changes_only()`. With it, a label that returns an equal subtree is taken to decline, in the interpreter too. These are proved as well, for plain and scoped runs, and across resumes:
-- Comparing two subtrees gives the answer that `==` does on the proofs' tree.
-- With `changes_only()`, the whole tree after each step differs from the one before it.
-- Such a run ends as one without it would, whose rules declined wherever its own return an equal subtree. That the two make the same calls is only tested.
+**Counting only changes.** These rely on `==` telling exactly which heads differ, as it does for Ints. It doesn't for a NaN, a zero's sign, or the order of a Map or a Set.
+- A replacement is dropped if it's the same as its subtree, and never otherwise.
+- Every step changes the tree.
+- The run ends as an ordinary one would, whose rules declined wherever yours return an equal subtree.
+
+**Rebuilding.** `rebuild` gets the same children in the same order, whether it takes them by `next`, by `rest`, or some by `next` and then the others by `rest`.
 
 ## What's only tested
 - That depth doesn't overflow the stack, on trees and strategies that are 200,000 to a million deep. That includes scoped runs, scopes that are as deep, a closure that fails at the bottom, and copying or dropping a paused run.
