@@ -76,6 +76,8 @@ A tree that holds a borrow, such as a `Str`, can't have a `Shape`. `fold_borrowe
 
 `split` and `rebuild` have to undo each other, so `rebuild` mustn't simplify or reorder anything. It's a panic if `rebuild` takes more children than there are, or leaves some.
 
+Stet takes a call of a stored function to reach every one of its type. So a function that you store with exactly the type of `split` or `rebuild` can't have a contract that calls the package. One of any other type can.
+
 ## Strategies
 A strategy never fails. It makes some rewrites or none, and a rewrite is never undone. Children are visited from left to right.
 
@@ -197,6 +199,7 @@ They're about what a call returns. Which calls it makes of your functions, how l
 - Which calls of `combine`, `grow` and `apply` are made, and in what order, even across resumes. A run's are compared with a second plain interpreter. `grow` is never called once the tree is known to be too large.
 - Which calls a scoped run makes, with what arguments and in what order, even across resumes. They're compared with a plain interpreter that walks down from the root for every scope.
 - Which calls a run that counts only changes makes, plain or scoped and across resumes. They're compared with the same two interpreters. That the comparison takes linear time and doesn't overflow the stack, on trees that are a million deep or wide.
+- That your own stored functions can have contracts and claims about the package's calls.
 - Closures that fail, resuming with another `apply` or scope function, and other types of tree and scope.
 
 That `rebuild` takes exactly its children is checked on every call. Nothing checks that it undoes `split`, and one that doesn't changes the tree without a step.

@@ -8,9 +8,13 @@ pub type Counting<Tree: Owned, Head: Owned> { internal comparer: Comparer<Tree, 
 // What it takes to compare two trees. These are stored, so that only `changes_only` has to ask for
 // types that can be copied and compared. A run and its pauses accept any.
 internal data Comparer<Tree: Owned, Head: Owned> {
-  copy_tree: fn(Tree) -> Tree,
-  is_same_head: fn(Head, Head) -> Bool,
+  copy_tree: fn(Tree) -> Private<Tree>,
+  is_same_head: fn(Head, Head) -> Private<Bool>,
 }
+
+// Stet takes a call of a stored function to reach every one of its type in the program. No user's
+// function can return this, so a run is never taken to call one of theirs in place of ours.
+internal data Private<T> { value: T }
 
 pub fn every_replacement<Tree: Owned, Head: Owned>() -> Counting<Tree, Head> {
   Counting { comparer: none }
@@ -20,9 +24,9 @@ pub fn changes_only<Tree: Owned + Copy, Head: Owned + Equal>() -> Counting<Tree,
   Counting { comparer: Comparer { copy_tree: copy_of<Tree>, is_same_head: is_same<Head> } }
 }
 
-fn copy_of<T: Owned + Copy>(value: T) -> T { value }
+fn copy_of<T: Owned + Copy>(value: T) -> Private<T> { Private { value } }
 
-fn is_same<T: Equal>(first: T, second: T) -> Bool { first == second }
+fn is_same<T: Equal>(first: T, second: T) -> Private<Bool> { Private { value: first == second } }
 
 // Whether a replacement differs from its subtree, in some head or some node's number of children.
 // A tree's own `==` would use the call stack, so this takes a copy of each apart instead.
@@ -32,12 +36,12 @@ internal fn Comparer.is_change(
   tree: Tree,
   replacement: Tree,
 ) -> Bool {
-  var lefts: List<Tree> = [@copy_tree(tree)]
-  var rights: List<Tree> = [@copy_tree(replacement)]
+  var lefts: List<Tree> = [@copy_tree(tree).value]
+  var rights: List<Tree> = [@copy_tree(replacement).value]
   while lefts.pop() is some(left) and rights.pop() is some(right) {
     (left_head, left_children) = shape.split(left)
     (right_head, right_children) = shape.split(right)
-    if not @is_same_head(left_head, right_head) { return true }
+    if not @is_same_head(left_head, right_head).value { return true }
     if left_children.size != right_children.size { return true }
     lefts.append(left_children)
     rights.append(right_children)

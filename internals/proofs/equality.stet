@@ -25,15 +25,15 @@ pub fn annotated_is_change(comparer: Comparer<Term, Int>, term: Term, replacemen
   claim never panics
   claim result == (replacement != term)
 
-  var lefts: List<Term> = [comparer.copy_tree(term)]
-  var rights: List<Term> = [comparer.copy_tree(replacement)]
+  var lefts: List<Term> = [comparer.copy_tree(term).value]
+  var rights: List<Term> = [comparer.copy_tree(replacement).value]
   while lefts.pop() is some(left) and rights.pop() is some(right) {
     invariant lefts.size == rights.size and (lefts == rights) == (term == replacement)
     decreases lefts.sum(subtree => node_count(subtree))
 
     (left_head, left_children) = term_shape.split(left)
     (right_head, right_children) = term_shape.split(right)
-    if not comparer.is_same_head(left_head, right_head) { return true }
+    if not comparer.is_same_head(left_head, right_head).value { return true }
     if left_children.size != right_children.size { return true }
     lefts.append(left_children)
     rights.append(right_children)
