@@ -1,0 +1,128 @@
+// Trees whose nodes own something that has to be released.
+import rewrite { Budget, Children, Outcome, Shape, TooManyNodes }
+
+port Assets {
+  release(number: Int)
+}
+
+type Releases { numbers: List<Int> = [] }
+
+Releases is Assets {
+  fn release(edit self, number: Int) { @numbers.push(number) }
+}
+
+with Assets = Releases {}
+
+unique type Asset { number: Int } cleanup Assets.release(number)
+type Node { asset: Asset, children: List<Node> }
+
+const shape = Shape<Node, Asset> { split, rebuild }
+
+fn split(take tree: Node) -> (Asset, List<Node>) { (take tree.asset, take tree.children) }
+
+fn rebuild(take asset: Asset, edit children: Children<Node>) -> Node {
+  Node { asset, children: children.rest() }
+}
+
+fn node(number: Int, take children: List<Node>) -> Node {
+  Node { asset: Asset { number }, children }
+}
+
+fn four_nodes() -> Node { node(1, [node(2, []), node(3, [node(4, [])])]) }
+
+fn show(tree: Node) -> Text {
+  if tree.children.is_empty() { return "{tree.asset.number}" }
+  "{tree.asset.number}[{tree.children.map(show).join(", ")}]"
+}
+
+fn total(take tree: Node) -> Int {
+  rewrite.fold<Node, Asset, Int>(shape, tree, (asset, totals) => asset.number + totals.sum())
+}
+
+test "a fold adds up the assets, and releases each" {
+  expect total(node(7, [])) == 7
+  expect total(four_nodes()) == 10
+  expect Assets.numbers == [7, 2, 4, 3, 1]
+}
+
+fn count_down(max_nodes: Int) -> Node {
+  rewrite.unfold(shape, 3, max_nodes, number => {
+    (Asset { number }, if number > 1 { [number - 1] } else { [] })
+  })
+}
+
+test "an unfold grows a tree, and releases nothing" {
+  tree = count_down(3)
+  expect show(tree) == "3[2[1]]" and Assets.numbers.is_empty()
+}
+
+test "an unfold that passes its limit releases what it made" {
+  expect count_down(2) fails TooManyNodes { max_nodes: 2 }
+  expect Assets.numbers.sorted() == [2, 3]
+}
+
+fn two_to_twenty(_label: Text, tree: Node) -> Node? {
+  if tree.asset.number == 2 and tree.children.is_empty() { node(20, []) } else { none }
+}
+
+fn normalize(budget: Budget) -> Outcome<Node, Asset, Text> {
+  rewrite.normalize(shape, four_nodes(), ["2 to 20"], budget, two_to_twenty)
+}
+
+test "a rewrite releases only what it replaces" {
+  :finished(tree, 1) = take normalize(100) else panic("there's one step to take")
+  expect show(tree) == "1[20, 3[4]]" and Assets.numbers == [2]
+}
+
+test "a paused run has released nothing, and can be resumed" {
+  :exhausted(paused) = take normalize(0) else panic("there's one step to take")
+  expect Assets.numbers.is_empty()
+
+  :finished(tree, 1) = take paused.resume(1, two_to_twenty) else panic("one step is enough")
+  expect show(tree) == "1[20, 3[4]]" and Assets.numbers == [2]
+}
+
+test "dropping a paused run releases its tree and its waiting replacement" {
+  :exhausted(paused) = take normalize(0) else panic("there's one step to take")
+  _ = take paused
+  expect Assets.numbers.sorted() == [1, 2, 3, 4, 20]
+}
+
+type Page = image(Asset) | framed(Asset, Page) | columns(Page, Page)
+type PageHead = image(Asset) | framed(Asset) | columns
+
+const page_shape = Shape<Page, PageHead> { split: split_page, rebuild: rebuild_page }
+
+fn split_page(take page: Page) -> (PageHead, List<Page>) {
+  match take page {
+    :image(asset) => (:image(asset), [])
+    :framed(asset, inner) => (:framed(asset), [inner])
+    :columns(left, right) => (:columns, [left, right])
+  }
+}
+
+fn rebuild_page(take head: PageHead, edit children: Children<Page>) -> Page {
+  match take head {
+    :image(asset) => :image(asset)
+    :framed(asset) => :framed(asset, children.next())
+    :columns => :columns(children.next(), children.next())
+  }
+}
+
+test "a variant with assets can take its children singly" {
+  page = Page.columns(
+    :image(Asset { number: 1 }),
+    :framed(Asset { number: 2 }, :image(Asset { number: 3 })),
+  )
+  outcome = rewrite.normalize(page_shape, page, [3], 100, (number, part) => {
+    if part is :image(asset) and asset.number == number {
+      :image(Asset { number: 30 })
+    } else {
+      none
+    }
+  })
+
+  expect outcome is :finished(:columns(:image(_), :framed(_, :image(asset))), 1)
+    and asset.number == 30
+  expect Assets.numbers == [3]
+}
