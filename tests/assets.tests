@@ -1,0 +1,243 @@
+// Makes every kind of call on generated trees whose nodes each own an asset, and fails it at any
+// point. It has to answer as it does for a Term, and leave held just the assets that it returns.
+import rewrite { Children, Place, Shape, Strategy, TooManyNodes }
+import ./rules { Ending, Rule, SmallBudget, ending_of }
+import ./scoping { Clauses, ScopedRule, apply_scoped, place_by, scoped_ending }
+import ./terms { Symbol, Term, term_shape }
+
+port Assets {
+  acquire() -> Int
+  release(id: Int)
+  is_held(id: Int) -> Bool
+  held_count() -> Int
+}
+
+type Ledger { held: Set<Int> = Set(), next_id: Int = 0 }
+
+Ledger is Assets {
+  fn acquire(edit self) -> Int {
+    @next_id += 1
+    @held.add(@next_id)
+    @next_id
+  }
+
+  fn release(edit self, id: Int) {
+    if not @held.has(id) { panic("an asset was released twice") }
+    _ = @held.swap_remove(id)
+  }
+
+  fn is_held(self, id: Int) -> Bool { @held.has(id) }
+  fn held_count(self) -> Int { @held.size }
+}
+
+with Assets = Ledger {}
+
+unique type Asset { id: Int, symbol: Symbol } cleanup Assets.release(id)
+type Node { asset: Asset, children: List<Node> }
+
+const shape = Shape<Node, Asset> { split, rebuild }
+
+fn split(take node: Node) -> (Asset, List<Node>) { (take node.asset, take node.children) }
+
+fn rebuild(take asset: Asset, edit children: Children<Node>) -> Node {
+  Node { asset, children: children.rest() }
+}
+
+fn Asset.new(symbol: Symbol) -> Asset { Asset { id: Assets.acquire(), symbol } }
+
+fn Asset.read_symbol(self) -> Symbol {
+  if not Assets.is_held(@id) { panic("an asset was released while it was in use") }
+  @symbol
+}
+
+fn node_of(term: Term) -> Node {
+  Node { asset: Asset.new(term.symbol), children: term.children.map(node_of) }
+}
+
+fn term_of(node: Node) -> Term {
+  Term { symbol: node.asset.read_symbol(), children: node.children.map(term_of) }
+}
+
+fn size_of(term: Term) -> Int { 1 + term.children.sum(size_of) }
+
+// Reads a tree that a call returned, whose assets have to be the only ones that are still held.
+fn only_survivor(take node: Node) -> Term {
+  term = term_of(node)
+  if Assets.held_count() != size_of(term) { panic("an asset was never released") }
+  term
+}
+
+data Refused {}
+
+// How many calls of the user's functions succeed, if not all.
+type Calls = Int where 0 <= it <= 40
+
+fn use_call(edit calls: Int?) {
+  left = calls else return
+  if left == 0 { fail Refused {} }
+  calls = left - 1
+}
+
+test "a fold releases each asset once" (term: Term, calls: Calls?) {
+  var left = calls
+  folded: Term? = rewrite.fold<Node, Asset, Term>(shape, node_of(term), (asset, children) => {
+    use_call(edit left)
+    Term { symbol: asset.read_symbol(), children }
+  }) catch Refused(_) {
+    none
+  }
+
+  is_refused = calls is some(allowed) and allowed < size_of(term)
+  expect folded == if is_refused { none } else { term }
+  expect Assets.held_count() == 0
+}
+
+test "so does an unfold" (term: Term, calls: Calls?, max_nodes: SmallBudget) {
+  var left = calls
+  grown: Term? = only_survivor(rewrite.unfold(shape, term, max_nodes, seed => {
+    use_call(edit left)
+    (Asset.new(seed.symbol), seed.children)
+  })) catch _ {
+    none
+  }
+
+  is_refused = calls is some(allowed) and allowed < size_of(term)
+  expect grown == if is_refused or max_nodes < size_of(term) { none } else { term }
+  expect Assets.held_count() == 0
+}
+
+fn apply(edit calls: Int?, rule: Rule, node: Node) -> Node? {
+  use_call(edit calls)
+  node_of(try rules.apply(rule, term_of(node)))
+}
+
+type Slice = Int where 0 <= it <= 4
+
+fn run(term: Term, strategy: Strategy<Rule>, first: Slice, second: Slice, calls: Calls?) -> Ending {
+  var left = calls
+  var outcome =
+    rewrite.run(shape, node_of(term), strategy, first, (rule, node) => apply(edit left, rule, node))
+  outcome = match take outcome {
+    :finished(node, steps) => :finished(node, steps)
+    :exhausted(paused) => paused.resume(second, (rule, node) => apply(edit left, rule, node))
+  }
+
+  match take outcome {
+    :finished(node, steps) => Ending { is_finished: true, tree: only_survivor(node), steps }
+    :exhausted(paused) => Ending {
+      is_finished: false,
+      steps: paused.steps(),
+      tree: only_survivor(paused.tree()),
+    }
+  }
+}
+
+test "so does a run that's resumed" (
+  term: Term,
+  strategy: Strategy<Rule>,
+  first: Slice,
+  second: Slice,
+  calls: Calls?,
+) {
+  var left = calls
+  expected: Ending? = ending_of(
+    rewrite.run(term_shape, term, strategy, first + second, (rule, subtree) => {
+      use_call(edit left)
+      rules.apply(rule, subtree)
+    })
+  ) catch Refused(_) {
+    none
+  }
+
+  ending: Ending? = run(term, strategy, first, second, calls) catch Refused(_) { none }
+  expect ending == expected
+  expect Assets.held_count() == 0
+}
+
+// A scope owns an asset too.
+fn place_of(
+  edit calls: Int?,
+  clauses: Clauses,
+  scope: Asset,
+  head: Asset,
+  left: [Node],
+) -> Place<Asset> {
+  use_call(edit calls)
+  match place_by(clauses, scope.read_symbol(), head.read_symbol(), left.map(term_of)) {
+    :open(symbol) => :open(Asset.new(symbol))
+    :closed => :closed
+  }
+}
+
+fn apply_in(edit calls: Int?, rule: ScopedRule, node: Node, scope: Asset) -> Node? {
+  use_call(edit calls)
+  node_of(try apply_scoped(rule, term_of(node), scope.read_symbol()))
+}
+
+data ScopedRun {
+  term: Term,
+  strategy: Strategy<ScopedRule>,
+  clauses: Clauses,
+  first: Slice,
+  second: Slice,
+  places: Calls?,
+  rules: Calls?,
+}
+
+fn ScopedRun.on_terms(self) -> Ending {
+  var places = @places, asks = @rules
+  scoped_ending(
+    rewrite.run_scoped(
+      term_shape,
+      @term,
+      @strategy,
+      @first + @second,
+      Symbol.a,
+      (scope, head, left) => {
+        use_call(edit places)
+        place_by(@clauses, scope, head, left)
+      },
+      (rule, term, scope) => {
+        use_call(edit asks)
+        apply_scoped(rule, term, scope)
+      },
+    )
+  )
+}
+
+fn ScopedRun.on_assets(self) -> Ending {
+  var places = @places, asks = @rules
+  var outcome = rewrite.run_scoped(
+    shape,
+    node_of(@term),
+    @strategy,
+    @first,
+    Asset.new(:a),
+    (scope, head, left) => place_of(edit places, @clauses, scope, head, left),
+    (rule, node, scope) => apply_in(edit asks, rule, node, scope),
+  )
+  outcome = match take outcome {
+    :finished(node, steps) => :finished(node, steps)
+    :exhausted(paused) => paused.resume(
+      @second,
+      (scope, head, left) => place_of(edit places, @clauses, scope, head, left),
+      (rule, node, scope) => apply_in(edit asks, rule, node, scope),
+    )
+  }
+
+  match take outcome {
+    :finished(node, steps) => Ending { is_finished: true, tree: only_survivor(node), steps }
+    :exhausted(paused) => Ending {
+      is_finished: false,
+      steps: paused.steps(),
+      tree: only_survivor(paused.tree()),
+    }
+  }
+}
+
+test "so does a scoped run that's resumed" (scoped: ScopedRun) {
+  expected: Ending? = scoped.on_terms() catch Refused(_) { none }
+  ending: Ending? = scoped.on_assets() catch Refused(_) { none }
+  expect ending == expected
+  expect Assets.held_count() == 0
+}
