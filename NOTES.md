@@ -16,8 +16,9 @@ None.
 10. Such a run ends as one would whose rules declined wherever mine return an equal subtree, and makes the same calls of the rules and the scope function.
 11. If I don't ask, an equal replacement is a step, and my types needn't be comparable or copyable.
 12. My own stored functions can have contracts and claims about the package's calls, whatever their types, unless one has the type of my Shape's `split` or `rebuild`.
+13. If my tree owns values that have cleanups, each is released exactly once, even if a call fails, and never while it's in a tree or a paused run that I hold.
 
-Rules 2, 4 to 6 and 9 to 11 cover scoped runs too. Rules 3, 7 and 8 suppose that my rules and my scope function depend only on their arguments. Rules 1 to 8 also hold when I count only changes, where a rule that returns an equal subtree doesn't apply. So rule 2 covers the comparison.
+Rules 2, 4 to 6 and 9 to 13 cover scoped runs too. Rules 3, 7 and 8 suppose that my rules and my scope function depend only on their arguments. Rules 1 to 8 also hold when I count only changes, where a rule that returns an equal subtree doesn't apply. So rule 2 covers the comparison.
 
 ## Other rules
 - A paused run has already been given its next replacement. Resuming with another `apply` still makes that rewrite first, as one of its steps, and isn't offered the subtrees that the run has finished with. So rules 3 and 6 are about resuming with the same `apply`.

@@ -148,6 +148,39 @@ fn main() {
 
 The default is `rewrite.every_replacement()`, which asks nothing of your types. Both are values of the type `Counting`.
 
+## Trees with cleanups
+A tree's nodes can own values that have a `cleanup`. Move those into the head:
+
+```stet
+import trees/rewrite { Children, Shape }
+
+fn release(number: Int) { Console.print("released {number}") }
+
+unique type Asset { number: Int } cleanup release(number)
+type Node { asset: Asset, children: List<Node> }
+
+fn split(take node: Node) -> (Asset, List<Node>) { (take node.asset, take node.children) }
+
+fn rebuild(take asset: Asset, edit children: Children<Node>) -> Node {
+  Node { asset, children: children.rest() }
+}
+
+const shape = Shape<Node, Asset> { split, rebuild }
+
+fn main() {
+  node = Node { asset: Asset { number: 7 }, children: [] }
+  total = rewrite.fold<Node, Asset, Int>(shape, node, (asset, sums) => asset.number + sums.sum())
+  Console.print("{total}")  // released 7, and then 7
+}
+```
+Every call accepts such a tree, but it can't be copied, so a run can't count only changes. A step releases the subtree that it replaces, and a call that fails releases all that it held. A paused run owns its tree and its waiting replacement, and `paused.tree()` releases that replacement.
+
+Stet rules some things out:
+- **`split` and `rebuild` can only move an asset,** since they're stored functions. If one might make or drop an asset, the shape is refused, with `effect-not-allowed` or `impure-contract`. Even an emptied list, or what a Map's `put` returns, counts as dropped. So end the list with `drop_empty()`, and `match take` the optional with a panic for `some`, as tests/cleanups.tests does.
+- **A node that has a cleanup itself can't be taken apart.** If its children are in a List, its head can be the node with that list emptied, as in the same tests. If nothing can be left in its children's place, it can't have a `Shape`, so move the cleanup to a field, as above.
+- **A tree that holds a `must finish` value can't have a `Shape`,** since a call that fails has to drop it. `fold_borrowed` can't read one either. Give the value a cleanup instead, or use a table as below.
+- **A rule only borrows its subtree, so its replacement can't keep any of the assets there,** and `Frozen` can't share them. To move assets around, use `fold`, which owns each head. Or keep them in a table of your own, with their ids in the tree, which can then be copied and can count only changes.
+
 ## Budgets and costs
 **A step is one rewrite,** even one that returns the same tree, unless the run counts only changes. A rule that declines costs nothing. A run is exhausted only when a rule has applied and there's no step left for it, so a budget of 0 asks whether there's anything to do. A negative budget is a panic.
 
@@ -199,6 +232,7 @@ They're about what a call returns. Which calls it makes of your functions, how l
 - Which calls of `combine`, `grow` and `apply` are made, and in what order, even across resumes. A run's are compared with a second plain interpreter. `grow` is never called once the tree is known to be too large.
 - Which calls a scoped run makes, with what arguments and in what order, even across resumes. They're compared with a plain interpreter that walks down from the root for every scope.
 - Which calls a run that counts only changes makes, plain or scoped and across resumes. They're compared with the same two interpreters. That the comparison takes linear time and doesn't overflow the stack, on trees that are a million deep or wide.
+- That a tree with cleanups gets the same answers, and that each asset is released exactly once and never while it's in use, whichever call fails.
 - That your own stored functions can have contracts and claims about the package's calls.
 - Closures that fail, resuming with another `apply` or scope function, and other types of tree and scope.
 

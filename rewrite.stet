@@ -17,7 +17,7 @@ import ./internals/shapes
 pub type Shape<Tree: Owned, Head: Owned> = shapes.Shape<Tree, Head>
 
 // The children that a Shape's `rebuild` is given. It has to take them all, by `next` or `rest`.
-pub type Children<Tree: Owned> = shapes.Children<Tree>
+pub type Children<Tree: Owned + Any> = shapes.Children<Tree>
 
 // Says which rules to try, where and in what order. README.md says what each case does.
 pub type Strategy<Label: Owned + Copy> = programs.Strategy<Label>

@@ -12,7 +12,10 @@ pub data Shape<Tree: Owned, Head: Owned> {
 
 // The children of a node that's being rebuilt. This isn't a plain List, because a list pattern
 // copies what it matches, which would make every walk of a deep tree quadratic.
-pub type Children<Tree: Owned> { internal last_first: List<Tree> }
+//
+// `Any` promises that its methods never drop a tree. They're called by `rebuild`, which is stored
+// and so can't run a cleanup.
+pub type Children<Tree: Owned + Any> { internal last_first: List<Tree> }
 
 // Takes the leftmost child that hasn't been taken yet.
 pub fn Children.next(edit self) -> Tree {

@@ -126,3 +126,65 @@ test "a variant with assets can take its children singly" {
     and asset.number == 30
   expect Assets.numbers == [3]
 }
+
+// A node that has a cleanup itself stays whole, so its head is the node without its children.
+unique type Layer { number: Int, layers: List<Layer> } cleanup Assets.release(number)
+
+fn split_layer(take layer: Layer) -> (Layer, List<Layer>) {
+  layers = layer.layers.take()
+  (layer, layers)
+}
+
+fn rebuild_layer(take layer: Layer, edit children: Children<Layer>) -> Layer {
+  layer.layers.append(children.rest())
+  layer
+}
+
+test "a node can have the cleanup itself" {
+  layer_shape = Shape<Layer, Layer> { split: split_layer, rebuild: rebuild_layer }
+  grown = rewrite.unfold(layer_shape, 2, 2, number => {
+    (Layer { number, layers: [] }, if number > 1 { [number - 1] } else { [] })
+  })
+
+  expect rewrite.fold<Layer, Layer, Int>(
+    layer_shape,
+    grown,
+    (layer, totals) => layer.number + totals.sum(),
+  ) == 3
+  expect Assets.numbers == [1, 2]
+}
+
+type Folder { asset: Asset, entries: Map<Text, Folder> }
+type FolderHead { asset: Asset, names: List<Text> }
+
+fn split_folder(take folder: Folder) -> (FolderHead, List<Folder>) {
+  var names = List<Text>(), children = List<Folder>()
+  for name, child in take folder.entries {
+    names.push(name)
+    children.push(child)
+  }
+
+  (FolderHead { asset: take folder.asset, names }, children)
+}
+
+fn rebuild_folder(take head: FolderHead, edit children: Children<Folder>) -> Folder {
+  var entries = Map<Text, Folder>()
+  for name in head.names {
+    match take entries.put(name, children.next()) {
+      none => {}
+      some(_) => panic("two entries have the same name")
+    }
+  }
+
+  Folder { asset: take head.asset, entries }
+}
+
+test "children can be in a Map" {
+  folder_shape = Shape<Folder, FolderHead> { split: split_folder, rebuild: rebuild_folder }
+  grown = rewrite.unfold(folder_shape, 2, 2, number => {
+    head = FolderHead { asset: Asset { number }, names: List.filled(number - 1, "inner") }
+    (head, List.filled(number - 1, 1))
+  })
+
+  expect grown.entries["inner"].asset.number == 1 and Assets.numbers.is_empty()
+}
