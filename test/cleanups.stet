@@ -1,6 +1,6 @@
 // Trees whose cleanups use a port that `main` provides. Stet checks that for a program in a way
 // that it doesn't for a test.
-import rewrite { Children, Shape }
+import rewrite { Children, Outcome, Place, ScopedOutcome, Shape, Strategy }
 
 const depth = 10
 
@@ -44,16 +44,156 @@ fn chain() -> Node {
   tree
 }
 
-fn check(title: Str, work: fn() -> Bool) {
+// A call that's at the leaf 2 has finished with one deep subtree, and hasn't started another.
+fn two_chains() -> Node { node(1, [chain(), node(2, []), chain()]) }
+
+data Refused {}
+
+// Makes a call give up at the node that has this number.
+fn refuse_at(number: Int, asset: Asset) {
+  if asset.number == number { fail Refused {} }
+}
+
+fn is_refused<E>(work: fn() fails E) -> Bool {
+  work() catch _ { return true }
+  false
+}
+
+// The seed -1 grows into `two_chains`, whose leaf has the seed -2. Any other is a chain's depth.
+fn grow(seed: Int) -> (Asset, List<Int>) {
+  match seed {
+    -1 => (Asset.new(1), [depth, -2, depth])
+    -2 => (Asset.new(2), [])
+    0 => (Asset.new(0), [])
+    else => (Asset.new(0), [seed - 1])
+  }
+}
+
+fn release(take tree: Node) { _ = rewrite.fold<Node, Asset, Int>(shape, tree, (_, _) => 0) }
+
+const everywhere: Strategy<Text> = :top_down(:rule("the only rule"))
+
+// Replaces the node that has this number, and fails at one that's numbered `refused`.
+fn apply(number: Int, refused: Int, tree: Node) -> Node? {
+  refuse_at(refused, tree.asset)
+  if tree.asset.number == number { node(3, [node(4, []), chain()]) } else { none }
+}
+
+// No node has this number.
+const nowhere = 9
+
+fn run(budget: Int, number: Int, refused: Int) -> Outcome<Node, Asset, Text> {
+  rewrite.run(shape, two_chains(), everywhere, budget, (_, tree) => apply(number, refused, tree))
+}
+
+fn place_of(refused: Int, left: [Node]) -> Place<Int> {
+  if left.last() is some(previous) { refuse_at(refused, previous.asset) }
+  :open(0)
+}
+
+fn run_scoped(
+  budget: Int,
+  number: Int,
+  refused: Int,
+  refused_after: Int,
+) -> ScopedOutcome<Node, Asset, Text, Int> {
+  rewrite.run_scoped(
+    shape,
+    two_chains(),
+    everywhere,
+    budget,
+    0,
+    (_, _, left) => place_of(refused_after, left),
+    (_, tree, _) => apply(number, refused, tree),
+  )
+}
+
+fn check<E>(title: Str, work: fn() -> Bool fails E) fails E {
   start = Clock.monotonic()
   if not work() { panic("a call ended in the wrong way") }
   if Assets.held_count() != 0 { panic("the assets weren't each released once") }
   Console.print("{title}: {(Clock.monotonic() - start).ms()} ms")
 }
 
+fn check_folds() {
+  check("a fold that fails", () => is_refused(() => {
+    _ = rewrite.fold<Node, Asset, Int>(shape, two_chains(), (asset, _) => {
+      refuse_at(2, asset)
+      0
+    })
+  }))
+
+  check("an unfold that fails", () => is_refused(() => {
+    release(rewrite.unfold(shape, -1, 3 * depth, seed => if seed == -2 {
+      fail Refused {}
+    } else {
+      grow(seed)
+    }))
+  }))
+
+  check("an unfold that passes its limit", () => {
+    is_refused(() => release(rewrite.unfold(shape, -1, 2 * depth, grow)))
+  })
+}
+
+// Each of these is tried at the root, and between the two chains.
+fn check_runs(at: Int) {
+  check("a rule that fails at {at}", () => is_refused(() => release_outcome(run(1, nowhere, at))))
+  check("a pause at {at}", () => not release_outcome(run(0, at, nowhere)))
+  check("a step at {at}, after a pause", () => {
+    :exhausted(paused) = take run(0, at, nowhere) else return false
+    release_outcome(paused.resume(1, (_, _) => none))
+  })
+
+  check("a failure after a step at {at}", () => is_refused(() => release_outcome(run(1, at, 4))))
+}
+
+fn check_scoped_runs(at: Int) {
+  check("a scoped rule that fails after a step at {at}", () => {
+    is_refused(() => release_scoped(run_scoped(1, at, 4, nowhere)))
+  })
+
+  check("a scoped pause at {at}", () => not release_scoped(run_scoped(0, at, nowhere, nowhere)))
+  check("a scoped step at {at}, after a pause", () => {
+    :exhausted(paused) = take run_scoped(0, at, nowhere, nowhere) else return false
+    release_scoped(paused.resume(1, (_, _, _) => :closed, (_, _, _) => none))
+  })
+}
+
+// Returns whether the run had finished.
+fn release_outcome(take outcome: Outcome<Node, Asset, Text>) -> ignorable Bool {
+  is_finished = outcome is :finished(_, _)
+  match take outcome {
+    :finished(tree, _) => release(tree)
+    :exhausted(paused) => release(paused.tree())
+  }
+
+  is_finished
+}
+
+fn release_scoped(take outcome: ScopedOutcome<Node, Asset, Text, Int>) -> ignorable Bool {
+  is_finished = outcome is :finished(_, _)
+  match take outcome {
+    :finished(tree, _) => release(tree)
+    :exhausted(paused) => release(paused.tree())
+  }
+
+  is_finished
+}
+
 fn check_all() {
   check("a step", () => {
     rewrite.run(shape, chain(), :rule(0), 1, (_, _) => node(1, [])) is :finished(_, 1)
+  })
+
+  check_folds()
+  for at in [1, 2] {
+    check_runs(at)
+    check_scoped_runs(at)
+  }
+
+  check("a scope function that fails", () => {
+    is_refused(() => release_scoped(run_scoped(1, nowhere, nowhere, 2)))
   })
 }
 
