@@ -29,15 +29,18 @@ fn copy_of<T: Owned + Copy>(value: T) -> Private<T> { Private { value } }
 fn is_same<T: Equal>(first: T, second: T) -> Private<Bool> { Private { value: first == second } }
 
 // Whether a replacement differs from its subtree, in some head or some node's number of children.
-// A tree's own `==` would use the call stack, so this takes a copy of each apart instead.
+// A tree's own `==` would use the call stack, so this takes apart the copies that it's given.
+//
+// It can't make those copies itself. If generic code only reads its arguments and yet may drop a
+// tree, Stet doesn't let that tree's cleanups use the ports that `main` provides.
 internal fn Comparer.is_change(
   self,
   shape: Shape<Tree, Head>,
-  tree: Tree,
-  replacement: Tree,
+  take tree: Tree,
+  take replacement: Tree,
 ) -> Bool {
-  var lefts: List<Tree> = [@copy_tree(tree).value]
-  var rights: List<Tree> = [@copy_tree(replacement).value]
+  var lefts: List<Tree> = [tree]
+  var rights: List<Tree> = [replacement]
   while lefts.pop() is some(left) and rights.pop() is some(right) {
     (left_head, left_children) = shape.split(left)
     (right_head, right_children) = shape.split(right)

@@ -116,7 +116,12 @@ internal inline fn Machine.first_rewrite<Tree: Owned, Head: Owned, Label: Owned 
   for label in labels {
     replacement = apply(label, @focus) else continue
     comparer = @counting.comparer else return replacement
-    if comparer.is_change(@shape, @focus, replacement) { return replacement }
+    is_change = comparer.is_change(
+      @shape,
+      comparer.copy_tree(@focus).value,
+      comparer.copy_tree(replacement).value,
+    )
+    if is_change { return replacement }
   }
 
   none

@@ -25,8 +25,8 @@ pub fn annotated_is_change(comparer: Comparer<Term, Int>, term: Term, replacemen
   claim never panics
   claim result == (replacement != term)
 
-  var lefts: List<Term> = [comparer.copy_tree(term).value]
-  var rights: List<Term> = [comparer.copy_tree(replacement).value]
+  var lefts: List<Term> = [term]
+  var rights: List<Term> = [replacement]
   while lefts.pop() is some(left) and rights.pop() is some(right) {
     invariant lefts.size == rights.size and (lefts == rights) == (term == replacement)
     decreases lefts.sum(subtree => node_count(subtree))

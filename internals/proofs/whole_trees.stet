@@ -72,7 +72,12 @@ fn annotated_first_rewrite(answers: Answers, machine: TermMachine, labels: [Int]
   for label in labels {
     replacement = apply(answers, label, machine.focus) else continue
     comparer = machine.counting.comparer else return replacement
-    if annotated_is_change(comparer, machine.focus, replacement) { return replacement }
+    is_change = annotated_is_change(
+      comparer,
+      comparer.copy_tree(machine.focus).value,
+      comparer.copy_tree(replacement).value,
+    )
+    if is_change { return replacement }
   }
 
   none
