@@ -1,8 +1,10 @@
-// Trees whose cleanups use a port that `main` provides. Stet checks that for a program in a way
-// that it doesn't for a test.
+// Very deep trees, whose cleanups use a port that `main` provides. Stet checks that for a program
+// in a way that it doesn't for a test.
 import rewrite { Children, Outcome, Place, ScopedOutcome, Shape, Strategy }
 
-const depth = 10
+// Stet runs a tree's cleanups by recursion, which overflows the stack at half of this. So the
+// package has to take a subtree apart wherever it lets go of one.
+const depth = 2_000_000
 
 port Assets {
   acquire()
