@@ -1,7 +1,7 @@
 # Notes
 
 ## Open questions
-None.
+Should I be able to just drop a paused run whose tree has cleanups and is about a million deep? Stet's own drop of such a tree overflows the stack, in a pause or out of one, so for now I call `shape.release(paused.tree())`. A pause could hold its tree in pieces instead, but each pause and resume would then take time in proportion to the whole tree.
 
 ## Rules that must always hold
 1. A fold or an unfold gives the answer that ordinary recursion would.
@@ -19,6 +19,8 @@ None.
 13. If my tree owns values that have cleanups, each is released exactly once, even if a call fails, and never while it's in a tree or a paused run that I hold.
 
 Rules 2, 4 to 6 and 9 to 13 cover scoped runs too. Rules 3, 7 and 8 suppose that my rules and my scope function depend only on their arguments. Rules 1 to 8 also hold when I count only changes, where a rule that returns an equal subtree doesn't apply. So rule 2 covers the comparison.
+
+If my tree has cleanups, rule 2 supposes that I give each call `has_cleanups: true`. It doesn't cover my own drop of that tree or of a paused run, or cleanups that are very deep inside a head, a seed, a scope or a fold's answer.
 
 ## Other rules
 - A paused run has already been given its next replacement. Resuming with another `apply` still makes that rewrite first, as one of its steps, and isn't offered the subtrees that the run has finished with. So rules 3 and 6 are about resuming with the same `apply`.

@@ -64,7 +64,8 @@ demo/main.stet is a longer program, which also unfolds, resumes a run, tidies ma
 | `run(shape, tree, strategy, budget, apply)` | Rewrites by a strategy, and returns `:finished(tree, steps)` or `:exhausted(paused)`. |
 | `normalize(shape, tree, labels, budget, apply)` | Rewrites until no rule applies anywhere. It's a run of `:innermost(:rules(labels))`. |
 | `run_scoped`, `normalize_scoped` | The same two, with rules that know where they are, and subtrees that are left alone. See Scopes, below. |
-| `changes_only()` | An optional last argument for any of those four, so that a rewrite that changes nothing doesn't count. See Counting only changes, below. |
+| `changes_only()` | An optional argument for any of those four, so that a rewrite that changes nothing doesn't count. See Counting only changes, below. |
+| `has_cleanups: true`, `shape.release(tree)` | For a very deep tree whose nodes own something with a cleanup. See Trees with cleanups, below. |
 | `paused.tree()`, `paused.steps()` | The whole tree as it stands, and the steps taken so far. |
 | `paused.resume(budget, apply)` | Carries on from exactly where the run stopped. Steps are counted from the run's start. |
 
@@ -128,7 +129,7 @@ demo/markup.stet keeps a run out of preformatted text, and in demo/expressions.s
 - **Resume with the same scope function.** A paused run keeps the scopes from the root down to where it stopped.
 
 ## Counting only changes
-Give any run, plain or scoped, `rewrite.changes_only()` as its last argument. A replacement that's equal to the subtree it would replace then counts as declining, so a rule can return its tidied subtree whether or not that needed tidying. With the types above:
+Give any run, plain or scoped, `rewrite.changes_only()` after `apply`. A replacement that's equal to the subtree it would replace then counts as declining, so a rule can return its tidied subtree whether or not that needed tidying. With the types above:
 
 ```stet
 fn lower_case(_label: Text, expr: Expr) -> Expr? {
@@ -167,13 +168,17 @@ fn rebuild(take asset: Asset, edit children: Children<Node>) -> Node {
 
 const shape = Shape<Node, Asset> { split, rebuild }
 
+fn add_up(take asset: Asset, take totals: List<Int>) -> Int { asset.number + totals.sum() }
+
 fn main() {
   node = Node { asset: Asset { number: 7 }, children: [] }
-  total = rewrite.fold<Node, Asset, Int>(shape, node, (asset, sums) => asset.number + sums.sum())
+  total = rewrite.fold(shape, node, add_up, has_cleanups: true)
   Console.print("{total}")  // released 7, and then 7
 }
 ```
 Every call accepts such a tree, but it can't be copied, so a run can't count only changes. A step releases the subtree that it replaces, and a call that fails releases all that it held. A paused run owns its tree and its waiting replacement, and `paused.tree()` releases that replacement.
+
+**Give `has_cleanups: true` to `fold`, `unfold` and each run,** as their last argument. Stet runs a tree's cleanups by recursion, which overflows the stack at about a million deep, or sooner on a small stack. With that argument the package drops subtrees a node at a time, and a paused run remembers to. Do the same when you've finished with a very deep tree, by `shape.release(tree)`, or with a paused run, by `shape.release(paused.tree())`. The package can't take apart your heads, seeds, scopes or a fold's answers, so don't put cleanups very deep inside one of those.
 
 Stet rules some things out:
 - **`split` and `rebuild` can only move an asset,** since they're stored functions. If one might make or drop an asset, the shape is refused, with `effect-not-allowed` or `impure-contract`. Even an emptied list, or what a Map's `put` returns, counts as dropped. So end the list with `drop_empty()`, and `match take` the optional with a panic for `some`, as tests/cleanups.tests does.
@@ -199,7 +204,7 @@ Stet's own `==`, hashing and printing of a recursive value do use the call stack
 
 ## What's proved
 The proofs, in internals/proofs/, are about one tree type, which has an Int and any number of children at each node. Labels and scopes are Ints too. They cover every such tree, every strategy and every budget from 0 up, and they suppose that:
-- `split` and `rebuild` undo each other.
+- `split` and `rebuild` undo each other, and you don't pass `has_cleanups: true`.
 - Your other functions always return, depend only on their arguments, and stay the same when a run is resumed.
 - Memory doesn't run out, and no count of steps, nodes or a strategy's parts reaches 2^63.
 
@@ -232,7 +237,7 @@ They're about what a call returns. Which calls it makes of your functions, how l
 - Which calls of `combine`, `grow` and `apply` are made, and in what order, even across resumes. A run's are compared with a second plain interpreter. `grow` is never called once the tree is known to be too large.
 - Which calls a scoped run makes, with what arguments and in what order, even across resumes. They're compared with a plain interpreter that walks down from the root for every scope.
 - Which calls a run that counts only changes makes, plain or scoped and across resumes. They're compared with the same two interpreters. That the comparison takes linear time and doesn't overflow the stack, on trees that are a million deep or wide.
-- That a tree with cleanups gets the same answers, and that each asset is released exactly once and never while it's in use, whichever call fails.
+- That a tree with cleanups gets the same answers, and that each asset is released exactly once and never while it's in use, whichever call fails. With `has_cleanups: true`, that no call overflows the stack on one that's two million deep.
 - That your own stored functions can have contracts and claims about the package's calls.
 - Closures that fail, resuming with another `apply` or scope function, and other types of tree and scope.
 

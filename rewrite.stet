@@ -14,6 +14,9 @@ import ./internals/shapes
 // Describes a recursive type by two functions that undo each other. `split` takes a node apart into
 // its head, which is all of it but its children, and those children. `rebuild` puts them together.
 // The type can't hold a borrow, such as a Str. `fold_borrowed` accepts one that does.
+//
+// If the tree owns values that have a `cleanup`, give each call `has_cleanups: true`. It then drops
+// subtrees by `shape.release(tree)`, since Stet's own drop would overflow the stack on a deep one.
 pub type Shape<Tree: Owned, Head: Owned> = shapes.Shape<Tree, Head>
 
 // The children that a Shape's `rebuild` is given. It has to take them all, by `next` or `rest`.
@@ -61,8 +64,19 @@ pub fn fold<Tree: Owned, Head: Owned, Answer, E>(
   shape: Shape<Tree, Head>,
   take tree: Tree,
   combine: fn(take Head, take List<Answer>) -> Answer fails E,
+  has_cleanups: Bool = false,
 ) -> Answer fails E {
-  recursion.recurse<Tree, Head, Answer, E>(tree, node => shape.split(node), combine, _ => {})
+  recursion.recurse<Tree, Head, Answer, E>(
+    tree,
+    node => shape.split(node),
+    combine,
+    _ => {},
+    calls => if has_cleanups {
+      for call in take calls {
+        for subtree in take call.waiting { shape.release(subtree) }
+      }
+    },
+  )
 }
 
 // A fold that only reads the tree, and gives `combine` each whole node. If you keep using your
@@ -83,12 +97,18 @@ pub fn unfold<Tree: Owned, Head: Owned, Seed, E>(
   take seed: Seed,
   max_nodes: Int,
   grow: fn(take Seed) -> (Head, List<Seed>) fails E,
+  has_cleanups: Bool = false,
 ) -> Tree fails TooManyNodes | E {
   recursion.recurse(
     seed,
     grow,
     (head: Head, children: List<Tree>) => shape.join(head, children),
     count => if count > max_nodes { fail TooManyNodes { max_nodes } },
+    calls => if has_cleanups {
+      for call in take calls {
+        for subtree in take call.answers { shape.release(subtree) }
+      }
+    },
   )
 }
 
@@ -97,7 +117,7 @@ pub fn every_replacement<Tree: Owned, Head: Owned>() -> Counting<Tree, Head> {
   countings.every_replacement()
 }
 
-// Give this to any run as its last argument, and a rule that returns a subtree equal to the one it
+// Give this to any run after its `apply`, and a rule that returns a subtree equal to the one it
 // was given is taken to have declined. That still holds when the run is resumed. Two subtrees are
 // equal if their heads are, by `==`, and their children are too.
 pub fn changes_only<Tree: Owned + Copy, Head: Owned + Equal>() -> Counting<Tree, Head> {
@@ -113,8 +133,10 @@ pub fn run<Tree: Owned, Head: Owned, Label: Owned + Copy, E>(
   budget: Budget,
   apply: fn(Label, Tree) -> Tree? fails E,
   counting: Counting<Tree, Head> = every_replacement(),
+  has_cleanups: Bool = false,
 ) -> Outcome<Tree, Head, Label> fails E {
-  runs.spend(Machine.new(shape, tree, programs.compile(strategy), counting), budget, apply)
+  machine = Machine.new(shape, tree, programs.compile(strategy), counting, has_cleanups)
+  runs.spend(machine, budget, apply)
 }
 
 // Rewrites a tree until no rule applies anywhere, as `:innermost(:rules(labels))` does. If it
@@ -126,8 +148,10 @@ pub fn normalize<Tree: Owned, Head: Owned, Label: Owned + Copy, E>(
   budget: Budget,
   apply: fn(Label, Tree) -> Tree? fails E,
   counting: Counting<Tree, Head> = every_replacement(),
+  has_cleanups: Bool = false,
 ) -> Outcome<Tree, Head, Label> fails E {
-  runs.spend(Machine.new(shape, tree, programs.normalizer(labels), counting), budget, apply)
+  machine = Machine.new(shape, tree, programs.normalizer(labels), counting, has_cleanups)
+  runs.spend(machine, budget, apply)
 }
 
 // A run whose rules are also given their subtree's scope. The root has `scope`. Each time that a
@@ -143,8 +167,9 @@ pub fn run_scoped<Tree: Owned, Head: Owned, Label: Owned + Copy, Scope: Owned, E
   place_of: fn(Scope, Head, [Tree]) -> Place<Scope> fails E,
   apply: fn(Label, Tree, Scope) -> Tree? fails E,
   counting: Counting<Tree, Head> = every_replacement(),
+  has_cleanups: Bool = false,
 ) -> ScopedOutcome<Tree, Head, Label, Scope> fails E {
-  machine = Machine.new(shape, tree, programs.compile(strategy), counting)
+  machine = Machine.new(shape, tree, programs.compile(strategy), counting, has_cleanups)
   scoped_runs.spend(machine, Scopes { root: scope }, budget, place_of, apply)
 }
 
@@ -159,7 +184,8 @@ pub fn normalize_scoped<Tree: Owned, Head: Owned, Label: Owned + Copy, Scope: Ow
   place_of: fn(Scope, Head, [Tree]) -> Place<Scope> fails E,
   apply: fn(Label, Tree, Scope) -> Tree? fails E,
   counting: Counting<Tree, Head> = every_replacement(),
+  has_cleanups: Bool = false,
 ) -> ScopedOutcome<Tree, Head, Label, Scope> fails E {
-  machine = Machine.new(shape, tree, programs.normalizer(labels), counting)
+  machine = Machine.new(shape, tree, programs.normalizer(labels), counting, has_cleanups)
   scoped_runs.spend(machine, Scopes { root: scope }, budget, place_of, apply)
 }

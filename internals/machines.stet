@@ -7,6 +7,7 @@ import ./shapes { Shape }
 
 pub data Machine<Tree: Owned, Head: Owned, Label: Owned + Copy> {
   shape: Shape<Tree, Head>,
+  has_cleanups: Bool,  // If so, a subtree is only ever dropped by `Shape.release`.
   counting: Counting<Tree, Head>,
   ops: List<Op<Label>>,
   next: OpId,
@@ -38,9 +39,11 @@ pub fn Machine.new(
   take tree: Tree,
   take program: Program<Label>,
   counting: Counting<Tree, Head>,
+  has_cleanups: Bool = false,
 ) -> Machine<Tree, Head, Label> {
   Machine {
     shape,
+    has_cleanups,
     counting,
     ops: take program.ops,
     next: program.start,
@@ -57,7 +60,11 @@ pub fn Machine.advance<Tree: Owned, Head: Owned, Label: Owned + Copy, E>(
 ) -> Progress<Tree, Head, Label> fails E {
   match @ops[@next] {
     :rules(labels) => {
-      found = @first_rewrite(labels, apply)
+      found = @first_rewrite(labels, apply) catch failure {
+        @abandon()
+        fail failure
+      }
+
       @next = programs.finish
       replacement = take found else return :moved(self)
       return :found(self, replacement)
@@ -137,8 +144,17 @@ pub fn Machine.pass_over(edit self) { @next = programs.finish }
 
 // Makes the rewrite that `advance` found.
 pub fn Machine.rewrite(edit self, take replacement: Tree) {
-  @focus = replacement
+  replaced = replace(edit @focus, replacement)
+  if @has_cleanups { @shape.release(replaced) }
   @steps += 1
+}
+
+// Drops the machine of a run that has failed.
+pub fn Machine.abandon(take self) {
+  if not @has_cleanups { return }
+
+  shape = @shape
+  shape.release(@into_tree())
 }
 
 // Rebuilds each of the focus's ancestors, and returns the whole tree.

@@ -40,6 +40,7 @@ pub inline fn compile<Label: Owned + Copy>(strategy: Strategy<Label>) -> Program
     whole => split(whole),
     (whole, parts) => program.add_strategy(whole, parts),
     _ => {},
+    _ => {},
   )
 
   program.start = start

@@ -1,7 +1,7 @@
 // Recursion that keeps its stack on the heap. Folds and unfolds are both made from it.
 
 // A call of the recursion that's waiting for its children's answers.
-internal data Call<Seed, Head, Answer> {
+pub data Call<Seed, Head, Answer> {
   head: Head,
   answers: List<Answer>,
   waiting: List<Seed>,  // The next one is last.
@@ -12,28 +12,36 @@ internal data Call<Seed, Head, Answer> {
 //
 // At the start and after each split, `check_count` is told how many seeds there have been, and may
 // fail. That includes those that are still waiting, so a limit on it also limits the memory used.
+//
+// If anything fails, `abandon` is given the calls that were waiting, to drop as it sees fit.
 pub fn recurse<Seed, Head, Answer, E>(
   take root: Seed,
   split: fn(take Seed) -> (Head, List<Seed>) fails E,
   combine: fn(take Head, take List<Answer>) -> Answer fails E,
   check_count: fn(Int) fails E,
+  abandon: fn(take List<Call<Seed, Head, Answer>>),
 ) -> Answer fails E {
   check_count(1)
   var callers = List<Call<Seed, Head, Answer>>()
   var call = Call<Seed, Head, Answer>.new(split(root))
   var count = 1 + call.waiting.size
   check_count(count)
-  loop {
-    if call.waiting.pop() is some(seed) {
-      callers.push(call)
-      call = Call.new(split(seed))
-      count += call.waiting.size
-      check_count(count)
-    } else {
-      answer = combine(take call.head, take call.answers)
-      call = callers.pop() else return answer
-      call.answers.push(answer)
+  {
+    loop {
+      if call.waiting.pop() is some(seed) {
+        callers.push(call)
+        call = Call.new(split(seed))
+        count += call.waiting.size
+        check_count(count)
+      } else {
+        answer = combine(take call.head, take call.answers)
+        call = callers.pop() else return answer
+        call.answers.push(answer)
+      }
     }
+  } catch failure {
+    abandon(callers)
+    fail failure
   }
 }
 
@@ -54,6 +62,7 @@ pub fn fold_borrowed<Tree, Answer, E>(
     tree,
     node => (node, children(node)),
     (node, answers) => combine(node, answers),
+    _ => {},
     _ => {},
   )
 }

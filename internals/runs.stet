@@ -52,7 +52,10 @@ pub fn Paused.resume<Tree: Owned, Head: Owned, Label: Owned + Copy, E>(
 }
 
 // Returns the whole tree, with every rewrite that has been made so far.
-pub fn Paused.tree(take self) -> Tree { (take @machine).into_tree() }
+pub fn Paused.tree(take self) -> Tree {
+  if @machine.has_cleanups { @machine.shape.release(take @replacement) }
+  (take @machine).into_tree()
+}
 
 // Returns the number of rewrites that have been made so far.
 pub fn Paused.steps(self) -> Int { @machine.steps }

@@ -31,7 +31,12 @@ pub fn Scopes.advance<Scope: Owned, Tree: Owned, Head: Owned, Label: Owned + Cop
 
   // A machine adds a parent's frame each time that it comes to one of that parent's children.
   if edit progress is :moved(moved) and moved.frames.get(kept_frames) is some(:parent(parent)) {
-    @enter(place_of(@innermost(), parent.head, parent.visited))
+    place = place_of(@innermost(), parent.head, parent.visited) catch failure {
+      if take progress is :moved(failed) { failed.abandon() }
+      fail failure
+    }
+
+    @enter(place)
     if @is_focus_closed { moved.pass_over() }
   }
 

@@ -38,3 +38,14 @@ pub fn Shape.join(self, take head: Head, take children: List<Tree>) -> Tree {
   if not unused.last_first.is_empty() { panic("rebuild left some of the node's children unused") }
   node
 }
+
+// Drops a tree a node at a time, parents first. Stet's own drop runs cleanups by recursion, and so
+// overflows the stack on a very deep tree that has any. For other trees it's safe, and faster.
+pub fn Shape.release(self, take tree: Tree) {
+  var waiting: List<Tree> = [tree]  // The next one is last.
+  while waiting.pop() is some(node) {
+    var parts = @split(node)
+    parts.1.reverse()
+    waiting.append(take parts.1)
+  }
+}

@@ -71,7 +71,10 @@ fn grow(seed: Int) -> (Asset, List<Int>) {
   }
 }
 
-fn release(take tree: Node) { _ = rewrite.fold<Node, Asset, Int>(shape, tree, (_, _) => 0) }
+fn grow_all_but_the_leaf(seed: Int) -> (Asset, List<Int>) {
+  if seed == -2 { fail Refused {} }
+  grow(seed)
+}
 
 const everywhere: Strategy<Text> = :top_down(:rule("the only rule"))
 
@@ -85,7 +88,14 @@ fn apply(number: Int, refused: Int, tree: Node) -> Node? {
 const nowhere = 9
 
 fn run(budget: Int, number: Int, refused: Int) -> Outcome<Node, Asset, Text> {
-  rewrite.run(shape, two_chains(), everywhere, budget, (_, tree) => apply(number, refused, tree))
+  rewrite.run(
+    shape,
+    two_chains(),
+    everywhere,
+    budget,
+    (_, tree) => apply(number, refused, tree),
+    has_cleanups: true,
+  )
 }
 
 fn place_of(refused: Int, left: [Node]) -> Place<Int> {
@@ -107,6 +117,7 @@ fn run_scoped(
     0,
     (_, _, left) => place_of(refused_after, left),
     (_, tree, _) => apply(number, refused, tree),
+    has_cleanups: true,
   )
 }
 
@@ -122,19 +133,15 @@ fn check_folds() {
     _ = rewrite.fold<Node, Asset, Int>(shape, two_chains(), (asset, _) => {
       refuse_at(2, asset)
       0
-    })
+    }, has_cleanups: true)
   }))
 
   check("an unfold that fails", () => is_refused(() => {
-    release(rewrite.unfold(shape, -1, 3 * depth, seed => if seed == -2 {
-      fail Refused {}
-    } else {
-      grow(seed)
-    }))
+    shape.release(rewrite.unfold(shape, -1, 3 * depth, grow_all_but_the_leaf, has_cleanups: true))
   }))
 
   check("an unfold that passes its limit", () => {
-    is_refused(() => release(rewrite.unfold(shape, -1, 2 * depth, grow)))
+    is_refused(() => shape.release(rewrite.unfold(shape, -1, 2 * depth, grow, has_cleanups: true)))
   })
 }
 
@@ -162,12 +169,40 @@ fn check_scoped_runs(at: Int) {
   })
 }
 
+fn check_normalizations() {
+  check("a normalisation", () => {
+    outcome = rewrite.normalize(
+      shape,
+      two_chains(),
+      ["replace"],
+      1,
+      (_, tree) => apply(1, nowhere, tree),
+      has_cleanups: true,
+    )
+    release_outcome(outcome)
+  })
+
+  check("a scoped normalisation", () => {
+    outcome = rewrite.normalize_scoped(
+      shape,
+      two_chains(),
+      ["replace"],
+      1,
+      0,
+      (_, _, _) => :closed,
+      (_, tree, _) => apply(1, nowhere, tree),
+      has_cleanups: true,
+    )
+    release_scoped(outcome)
+  })
+}
+
 // Returns whether the run had finished.
 fn release_outcome(take outcome: Outcome<Node, Asset, Text>) -> ignorable Bool {
   is_finished = outcome is :finished(_, _)
   match take outcome {
-    :finished(tree, _) => release(tree)
-    :exhausted(paused) => release(paused.tree())
+    :finished(tree, _) => shape.release(tree)
+    :exhausted(paused) => shape.release(paused.tree())
   }
 
   is_finished
@@ -176,8 +211,8 @@ fn release_outcome(take outcome: Outcome<Node, Asset, Text>) -> ignorable Bool {
 fn release_scoped(take outcome: ScopedOutcome<Node, Asset, Text, Int>) -> ignorable Bool {
   is_finished = outcome is :finished(_, _)
   match take outcome {
-    :finished(tree, _) => release(tree)
-    :exhausted(paused) => release(paused.tree())
+    :finished(tree, _) => shape.release(tree)
+    :exhausted(paused) => shape.release(paused.tree())
   }
 
   is_finished
@@ -185,10 +220,12 @@ fn release_scoped(take outcome: ScopedOutcome<Node, Asset, Text, Int>) -> ignora
 
 fn check_all() {
   check("a step", () => {
-    rewrite.run(shape, chain(), :rule(0), 1, (_, _) => node(1, [])) is :finished(_, 1)
+    rewrite.run(shape, chain(), :rule(0), 1, (_, _) => node(1, []), has_cleanups: true)
+      is :finished(_, 1)
   })
 
   check_folds()
+  check_normalizations()
   for at in [1, 2] {
     check_runs(at)
     check_scoped_runs(at)

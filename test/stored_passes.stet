@@ -56,6 +56,7 @@ fn double(expr: Expr) -> Expr {
 
 fn simplify(expr: Expr) -> Expr {
   claim rewrite.normalize.calls.size <= 1
+  claim rewrite.normalize<Expr, Operator, Rule>(shape, expr) called
 
   match rewrite.normalize(shape, expr, [Rule.drop_zero], 100, apply) {
     :finished(simplest, _) => simplest

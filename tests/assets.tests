@@ -1,5 +1,6 @@
 // Makes every kind of call on generated trees whose nodes each own an asset, and fails it at any
 // point. It has to answer as it does for a Term, and leave held just the assets that it returns.
+// These trees are shallow, so that holds whether or not the call is told that they have cleanups.
 import rewrite { Children, Place, Shape, Strategy, TooManyNodes }
 import ./rules { Ending, Rule, SmallBudget, ending_of }
 import ./scoping { Clauses, ScopedRule, apply_scoped, place_by, scoped_ending }
@@ -78,12 +79,12 @@ fn use_call(edit calls: Int?) {
   calls = left - 1
 }
 
-test "a fold releases each asset once" (term: Term, calls: Calls?) {
+test "a fold releases each asset once" (term: Term, calls: Calls?, has_cleanups: Bool) {
   var left = calls
   folded: Term? = rewrite.fold<Node, Asset, Term>(shape, node_of(term), (asset, children) => {
     use_call(edit left)
     Term { symbol: asset.read_symbol(), children }
-  }) catch Refused(_) {
+  }, has_cleanups) catch Refused(_) {
     none
   }
 
@@ -92,12 +93,14 @@ test "a fold releases each asset once" (term: Term, calls: Calls?) {
   expect Assets.held_count() == 0
 }
 
-test "so does an unfold" (term: Term, calls: Calls?, max_nodes: SmallBudget) {
+test "so does an unfold" (term: Term, calls: Calls?, max_nodes: SmallBudget, has_cleanups: Bool) {
   var left = calls
-  grown: Term? = only_survivor(rewrite.unfold(shape, term, max_nodes, seed => {
-    use_call(edit left)
-    (Asset.new(seed.symbol), seed.children)
-  })) catch _ {
+  grown: Term? = only_survivor(
+    rewrite.unfold(shape, term, max_nodes, seed => {
+      use_call(edit left)
+      (Asset.new(seed.symbol), seed.children)
+    }, has_cleanups)
+  ) catch _ {
     none
   }
 
@@ -113,10 +116,23 @@ fn apply(edit calls: Int?, rule: Rule, node: Node) -> Node? {
 
 type Slice = Int where 0 <= it <= 4
 
-fn run(term: Term, strategy: Strategy<Rule>, first: Slice, second: Slice, calls: Calls?) -> Ending {
+fn run(
+  term: Term,
+  strategy: Strategy<Rule>,
+  first: Slice,
+  second: Slice,
+  calls: Calls?,
+  has_cleanups: Bool,
+) -> Ending {
   var left = calls
-  var outcome =
-    rewrite.run(shape, node_of(term), strategy, first, (rule, node) => apply(edit left, rule, node))
+  var outcome = rewrite.run(
+    shape,
+    node_of(term),
+    strategy,
+    first,
+    (rule, node) => apply(edit left, rule, node),
+    has_cleanups: has_cleanups,
+  )
   outcome = match take outcome {
     :finished(node, steps) => :finished(node, steps)
     :exhausted(paused) => paused.resume(second, (rule, node) => apply(edit left, rule, node))
@@ -138,6 +154,7 @@ test "so does a run that's resumed" (
   first: Slice,
   second: Slice,
   calls: Calls?,
+  has_cleanups: Bool,
 ) {
   var left = calls
   expected: Ending? = ending_of(
@@ -149,7 +166,10 @@ test "so does a run that's resumed" (
     none
   }
 
-  ending: Ending? = run(term, strategy, first, second, calls) catch Refused(_) { none }
+  ending: Ending? = run(term, strategy, first, second, calls, has_cleanups) catch Refused(_) {
+    none
+  }
+
   expect ending == expected
   expect Assets.held_count() == 0
 }
@@ -182,6 +202,7 @@ data ScopedRun {
   second: Slice,
   places: Calls?,
   rules: Calls?,
+  has_cleanups: Bool,
 }
 
 fn ScopedRun.on_terms(self) -> Ending {
@@ -215,6 +236,7 @@ fn ScopedRun.on_assets(self) -> Ending {
     Asset.new(:a),
     (scope, head, left) => place_of(edit places, @clauses, scope, head, left),
     (rule, node, scope) => apply_in(edit asks, rule, node, scope),
+    has_cleanups: @has_cleanups,
   )
   outcome = match take outcome {
     :finished(node, steps) => :finished(node, steps)

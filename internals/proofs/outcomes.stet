@@ -11,6 +11,7 @@ import ./equality { counting_for }
 import ./meanings { Context, State, interpret }
 import ./moves { is_runnable }
 import ./op_meanings { ops_follow_strategy }
+import ./releases { annotated_take_step }
 import ./rewrites { TermOutcome, TermPaused }
 import ./settings { Setting, counts_as }
 import ./strategies { IntStrategy }
@@ -94,7 +95,7 @@ pub fn exact_run(
 ) -> TermOutcome {
   claim same as rewrites.run
   claim terminates
-  claim never panics except [Machine.rewrite, add_to_count, "deep values"]
+  claim never panics except [add_to_count, "deep values"]
   claim ending_of(result) == meaning(:plain(table), term, strategy, budget)
   claim is_outcome_of(:plain(table), term, strategy, result)
 
@@ -110,7 +111,7 @@ pub fn exact_run(
 pub fn exact_normalize(table: RuleTable, term: Term, labels: [Int], budget: Budget) -> TermOutcome {
   claim same as rewrites.normalize
   claim terminates
-  claim never panics except [Machine.rewrite, "deep values"]
+  claim never panics except [add_to_count, "deep values"]
   claim ending_of(result) == meaning(:plain(table), term, :innermost(:rules(labels)), budget)
   claim is_outcome_of(:plain(table), term, :innermost(:rules(labels)), result)
 
@@ -134,7 +135,7 @@ pub fn exact_resume(
   proved require is_pause_of(:plain(table), origin, strategy, paused)
   claim same as rewrites.resume
   claim terminates
-  claim never panics except [Machine.rewrite, "deep values"]
+  claim never panics except [add_to_count, "deep values"]
   claim ending_of(result) == meaning(:plain(table), origin, strategy, paused.machine.steps + budget)
   claim is_outcome_of(:plain(table), origin, strategy, result)
 
@@ -142,7 +143,7 @@ pub fn exact_resume(
   if budget == 0 { return :exhausted(paused) }
 
   var machine = take paused.machine
-  machine.rewrite(take paused.replacement)
+  annotated_take_step(edit machine, take paused.replacement)
   exact_spend(table, machine, budget - 1, origin, strategy)
 }
 
@@ -267,7 +268,7 @@ fn exact_spend(
           return :exhausted(paused)
         }
 
-        machine.rewrite(replacement)
+        annotated_take_step(edit machine, replacement)
         left -= 1
       }
       :finished(tree, steps) => return :finished(tree, steps)
