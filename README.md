@@ -38,6 +38,7 @@ fn apply(rule: Rule, expr: Expr) -> Expr? {
   }
 }
 
+// For small trees. To print a very deep one, do as `show` in demo/expressions.stet does.
 fn show(take expr: Expr) -> Text {
   rewrite.fold<Expr, Operator, Text>(shape, expr, (operator, operands) => match operator {
     :number(n) => "{n}"
@@ -199,8 +200,9 @@ Unless a run counts only changes, the package moves subtrees and never copies th
 - A subtree that's shared through `Frozen` is visited once for each place that has it, and a traversal rebuilds each separately, even if it rewrites nothing. So 24 nodes that each hold the one below twice take 2 s and 1 GB.
 - A scope function runs for every child, and a run keeps one scope for each level above the node that it's visiting. One that returns its parent's scope copies it, so hold a large scope as a `Frozen` value. One that reads all the left siblings is quadratic in a node's width.
 - A list pattern copies what it matches. If a fold's answers are large, move them out with `answers.remove(0)`.
+- A fold that joins its children's texts, as the first example's `show` does, copies each text once for every level above it, which is quadratic in the tree's depth.
 
-Stet's own `==`, hashing and printing of a recursive value do use the call stack, so on a very deep tree use a fold instead.
+Stet's own `==`, hashing and printing of a recursive value do use the call stack, so on a very deep tree compare or hash by a fold instead. To print one, keep a list of what's left to print, and add to a single Text. `show` in demo/expressions.stet does that, and takes about 0.1 s for a sum that's a million deep on either side.
 
 ## What's proved
 The proofs, in internals/proofs/, are about one tree type, which has an Int and any number of children at each node. Labels and scopes are Ints too. They cover every such tree, every strategy and every budget from 0 up, and they suppose that:
@@ -233,7 +235,7 @@ They're about what a call returns. Which calls it makes of your functions, how l
 
 ## What's only tested
 - That depth doesn't overflow the stack, on trees and strategies that are 200,000 to a million deep. That includes scoped runs, scopes that are as deep, a closure that fails at the bottom, and copying or dropping a paused run.
-- That `fold`, `unfold` and a single traversal, plain or scoped, take linear time.
+- That `fold`, `unfold` and a single traversal, plain or scoped, take linear time, as does the demo's printing of an expression.
 - Which calls of `combine`, `grow` and `apply` are made, and in what order, even across resumes. A run's are compared with a second plain interpreter. `grow` is never called once the tree is known to be too large.
 - Which calls a scoped run makes, with what arguments and in what order, even across resumes. They're compared with a plain interpreter that walks down from the root for every scope.
 - Which calls a run that counts only changes makes, plain or scoped and across resumes. They're compared with the same two interpreters. That the comparison takes linear time and doesn't overflow the stack, on trees that are a million deep or wide.

@@ -73,14 +73,35 @@ pub fn evaluate(label: Evaluation, expr: Expr, known: Known) -> Expr? {
   }
 }
 
-pub fn show(take expr: Expr) -> Text {
-  rewrite.fold<Expr, Operator, Text>(expr_shape, expr, (operator, operands) => match operator {
-    :number(n) => "{n}"
-    :variable(name) => name
-    :add => "({operands.join(" + ")})"
-    :multiply => "({operands.join(" * ")})"
-    :let(name) => "(let {name} = {operands.join(" in ")})"
-  })
+// Something that has yet to be printed.
+type Piece = words(Str) | subtree(read Expr)
+
+// Adds each character once to a single Text, so it takes linear time however deep the tree is. A
+// fold would copy each subtree's text into its parent's.
+pub fn show(expr: Expr) -> Text {
+  var text = ""
+  var waiting: List<Piece> = [:subtree(expr)]  // The next one is last.
+  while waiting.pop() is some(piece) {
+    match piece {
+      :words(words) => text.add(words)
+      :subtree(:number(n)) => text.add_int(n)
+      :subtree(:variable(name)) => text.add(name)
+      :subtree(:add(a, b)) => {
+        text.add("(")
+        waiting.extend([:words(")"), :subtree(b), :words(" + "), :subtree(a)])
+      }
+      :subtree(:multiply(a, b)) => {
+        text.add("(")
+        waiting.extend([:words(")"), :subtree(b), :words(" * "), :subtree(a)])
+      }
+      :subtree(:let(name, value, body)) => {
+        text.add("(let {name} = ")
+        waiting.extend([:words(")"), :subtree(body), :words(" in "), :subtree(value)])
+      }
+    }
+  }
+
+  text
 }
 
 // Grows base * base * … as a balanced tree.

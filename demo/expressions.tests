@@ -82,3 +82,17 @@ test "a value that isn't a number yet is only inlined by a later traversal" {
   expect evaluated(expr, traversal) == "finished at (let x = (3 + 3) in x) after 1"
   expect evaluated(expr, :repeat(traversal)) == "finished at (let x = 6 in 6) after 3"
 }
+
+fn show_by_folding(take expr: Expr) -> Text {
+  rewrite.fold<Expr, Operator, Text>(expr_shape, expr, (operator, operands) => match operator {
+    :number(n) => "{n}"
+    :variable(name) => name
+    :add => "({operands.join(" + ")})"
+    :multiply => "({operands.join(" * ")})"
+    :let(name) => "(let {name} = {operands.join(" in ")})"
+  })
+}
+
+test "an expression prints as a fold would print it" (expr: Expr) {
+  expect show(expr) == show_by_folding(expr)
+}

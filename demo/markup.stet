@@ -58,7 +58,8 @@ pub fn close_preformatted(_scope: NoScope, parent: NodeHead, _left: [Node]) -> P
   if parent == :tag("pre") { :closed } else { :open(NoScope {}) }
 }
 
-// Writes an outline such as p[em["Hello"]].
+// Writes an outline such as p[em["Hello"]]. This is for small trees, since it's quadratic in depth.
+// `show` in expressions.stet is linear.
 pub fn show(take node: Node) -> Text {
   rewrite.fold<Node, NodeHead, Text>(node_shape, node, (head, children) => match head {
     :text(text) => "\"{text}\""
