@@ -148,6 +148,32 @@ fn main() {
 - **Your tree has to be copyable, and its head comparable.** Two subtrees are equal if their heads are, by `==`, and their children are too. The tree's own `==` isn't used, since that could overflow the stack, so keep very deep values out of a head.
 - **The heads' `==` decides what a change is.** It ignores a zero's sign and the order of a Map or a Set, so a replacement that only sorts a Map is dropped. A NaN never equals itself, so returning a subtree that has one anywhere inside always counts, and can spend the whole budget.
 
+If that matters, give the run a shape whose head has an exact `==`. It holds a float as its bits, and a Map or a Set as a list. Your tree and your rules stay as they are, though a scope function is given this head.
+
+```stet
+import trees/rewrite { Children, Shape }
+
+type Node = number(F64) | element(Text, Map<Text, Text>, List<Node>)
+type ExactHead = number(u64) | element(Text, List<(Text, Text)>)
+
+fn split_exact(take node: Node) -> (ExactHead, List<Node>) {
+  match take node {
+    :number(x) => (:number(x.bits()), [])
+    :element(tag, attributes, children) => (:element(tag, attributes.into_list()), children)
+  }
+}
+
+fn rebuild_exact(take head: ExactHead, edit children: Children<Node>) -> Node {
+  match take head {
+    :number(bits) => :number(F64.from_bits(bits))
+    :element(tag, attributes) => :element(tag, Map.of_pairs(attributes), children.rest())
+  }
+}
+
+const exact_shape = Shape<Node, ExactHead> { split: split_exact, rebuild: rebuild_exact }
+```
+With `exact_shape`, sorting the attributes is a change, and so is turning -0.0 into 0.0, but returning a NaN for a NaN isn't.
+
 The default is `rewrite.every_replacement()`, which asks nothing of your types. Both are values of the type `Counting`.
 
 ## Trees with cleanups
@@ -241,6 +267,7 @@ They're about what a call returns. Which calls it makes of your functions, how l
 - Which calls a run that counts only changes makes, plain or scoped and across resumes. They're compared with the same two interpreters. That the comparison takes linear time and doesn't overflow the stack, on trees that are a million deep or wide.
 - That a tree with cleanups gets the same answers, and that each asset is released exactly once and never while it's in use, whichever call fails. With `has_cleanups: true`, that no call overflows the stack on one that's two million deep.
 - That your own stored functions can have contracts and claims about the package's calls.
+- That a shape like `exact_shape` sees the order of a Map and a zero's sign, and takes a NaN to be unchanged.
 - Closures that fail, resuming with another `apply` or scope function, and other types of tree and scope.
 
 That `rebuild` takes exactly its children is checked on every call. Nothing checks that it undoes `split`, and one that doesn't changes the tree without a step.
