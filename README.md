@@ -223,6 +223,7 @@ Unless a run counts only changes, the package moves subtrees and never copies th
 - With `changes_only()`, each replacement and its subtree are copied and compared, in time that's proportional to the two, even if they're `Frozen`. So a rule that returns something for every node is quadratic in the tree's depth. Where that matters, have it decline.
 - `:innermost` and `normalize` traverse each replacement again, which is quadratic if most rewrites keep most of a deep tree. With the example's types, 10,000 such rewrites in a tree that's 20,000 deep take 9 s. `:repeat(:bottom_up(s))` also ends only where `s` rewrites nothing, and is faster if a few passes are enough.
 - A traversal inside another runs again on every subtree. Two are quadratic in the tree's depth, and more are worse: 14 nested traversals of a tree that's 14 deep take 4 s. To run one after another, use `:sequence`.
+- A `:repeat` inside another runs again after any rewrite, so they're quadratic in how deeply they nest. One step on a single leaf takes 0.5 s under 10,000 of them, and 2.5 s under 20,000.
 - A subtree that's shared through `Frozen` is visited once for each place that has it, and a traversal rebuilds each separately, even if it rewrites nothing. So 24 nodes that each hold the one below twice take 2 s and 1 GB.
 - A scope function runs for every child, and a run keeps one scope for each level above the node that it's visiting. One that returns its parent's scope copies it, so hold a large scope as a `Frozen` value. One that reads all the left siblings is quadratic in a node's width.
 - A list pattern copies what it matches. If a fold's answers are large, move them out with `answers.remove(0)`.
