@@ -144,8 +144,12 @@ pub fn Machine.pass_over(edit self) { @next = programs.finish }
 
 // Makes the rewrite that `advance` found.
 pub fn Machine.rewrite(edit self, take replacement: Tree) {
-  replaced = replace(edit @focus, replacement)
-  if @has_cleanups { @shape.release(replaced) }
+  if @has_cleanups {
+    @shape.release(replace(edit @focus, replacement))
+  } else {
+    @focus = replacement
+  }
+
   @steps += 1
 }
 

@@ -35,7 +35,11 @@ pub fn annotated_take_step(edit machine: TermMachine, take replacement: Term) {
     steps: old machine.steps + 1,
   })
 
-  replaced = replace(edit machine.focus, replacement)
-  if machine.has_cleanups { annotated_release(replaced) }
+  if machine.has_cleanups {
+    annotated_release(replace(edit machine.focus, replacement))
+  } else {
+    machine.focus = replacement
+  }
+
   machine.steps = add_to_count(machine.steps, 1)
 }
