@@ -1,6 +1,6 @@
 // A compiler that keeps its passes as stored functions, whose contracts and claims are about
 // normalising. This is a program, since proofs leave out the functions that only tests store.
-import rewrite { Children, Shape }
+import rewrite { Children, Paused, Shape }
 
 type Expr = number(Int) | variable(Text) | add(Expr, Expr)
 type Operator = number(Int) | variable(Text) | add
@@ -54,13 +54,19 @@ fn double(expr: Expr) -> Expr {
   :add(expr, expr)
 }
 
+fn tree_so_far(take paused: Paused<Expr, Operator, Rule>) -> Expr {
+  claim terminates
+
+  paused.tree()
+}
+
 fn simplify(expr: Expr) -> Expr {
   claim rewrite.normalize.calls.size <= 1
   claim rewrite.normalize<Expr, Operator, Rule>(shape, expr) called
 
   match rewrite.normalize(shape, expr, [Rule.drop_zero], 100, apply) {
     :finished(simplest, _) => simplest
-    :exhausted(paused) => paused.tree()
+    :exhausted(paused) => tree_so_far(paused)
   }
 }
 
@@ -69,7 +75,7 @@ fn simplify_by_changes(expr: Expr) -> Expr {
 
   match rewrite.normalize(shape, expr, [Rule.drop_zero], 100, apply, rewrite.changes_only()) {
     :finished(simplest, _) => simplest
-    :exhausted(paused) => paused.tree()
+    :exhausted(paused) => tree_so_far(paused)
   }
 }
 
