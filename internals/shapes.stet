@@ -43,7 +43,10 @@ pub fn Shape.join(self, take head: Head, take children: List<Tree>) -> Tree {
 // overflows the stack on a very deep tree that has any. For other trees it's safe, and faster.
 pub fn Shape.release(self, take tree: Tree) {
   var waiting: List<Tree> = [tree]  // The next one is last.
-  while waiting.pop() is some(node) {
+
+  // No tree has this many nodes. The range lets a caller prove that this stops, whatever its shape.
+  for _ in 0..Int.max_value() {
+    node = waiting.pop() else return
     var parts = @split(node)
     parts.1.reverse()
     waiting.append(take parts.1)

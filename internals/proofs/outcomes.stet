@@ -11,7 +11,6 @@ import ./equality { counting_for }
 import ./meanings { Context, State, interpret }
 import ./moves { is_runnable }
 import ./op_meanings { ops_follow_strategy }
-import ./releases { annotated_take_step }
 import ./rewrites { TermOutcome, TermPaused }
 import ./settings { Setting, counts_as }
 import ./strategies { IntStrategy }
@@ -95,7 +94,7 @@ pub fn exact_run(
 ) -> TermOutcome {
   claim same as rewrites.run
   claim terminates
-  claim never panics except [add_to_count, "deep values"]
+  claim never panics except [Machine.rewrite, add_to_count, "deep values"]
   claim ending_of(result) == meaning(:plain(table), term, strategy, budget)
   claim is_outcome_of(:plain(table), term, strategy, result)
 
@@ -111,7 +110,7 @@ pub fn exact_run(
 pub fn exact_normalize(table: RuleTable, term: Term, labels: [Int], budget: Budget) -> TermOutcome {
   claim same as rewrites.normalize
   claim terminates
-  claim never panics except [add_to_count, "deep values"]
+  claim never panics except [Machine.rewrite, "deep values"]
   claim ending_of(result) == meaning(:plain(table), term, :innermost(:rules(labels)), budget)
   claim is_outcome_of(:plain(table), term, :innermost(:rules(labels)), result)
 
@@ -135,7 +134,7 @@ pub fn exact_resume(
   proved require is_pause_of(:plain(table), origin, strategy, paused)
   claim same as rewrites.resume
   claim terminates
-  claim never panics except [add_to_count, "deep values"]
+  claim never panics except [Machine.rewrite, "deep values"]
   claim ending_of(result) == meaning(:plain(table), origin, strategy, paused.machine.steps + budget)
   claim is_outcome_of(:plain(table), origin, strategy, result)
 
@@ -143,7 +142,7 @@ pub fn exact_resume(
   if budget == 0 { return :exhausted(paused) }
 
   var machine = take paused.machine
-  annotated_take_step(edit machine, take paused.replacement)
+  machine.rewrite(take paused.replacement)
   exact_spend(table, machine, budget - 1, origin, strategy)
 }
 
@@ -268,7 +267,7 @@ fn exact_spend(
           return :exhausted(paused)
         }
 
-        annotated_take_step(edit machine, replacement)
+        machine.rewrite(replacement)
         left -= 1
       }
       :finished(tree, steps) => return :finished(tree, steps)

@@ -6,7 +6,6 @@ import ../programs
 import ../runs { Paused }
 import ./compilation { annotated_compile, uses_labels_of }
 import ./equality { counting_for }
-import ./releases
 import ./settings { Setting, child_setting, counts_as, rules_of, setting_at }
 import ./strategies { IntStrategy, labels_of }
 import ./terms { Term, term_shape }
@@ -229,7 +228,6 @@ pub fn annotated_paused_tree(take paused: TermPaused) -> Term {
   claim never panics
   claim result == machine_tree(paused.machine)
 
-  if paused.machine.has_cleanups { releases.annotated_release(take paused.replacement) }
   whole_trees.annotated_into_tree(take paused.machine)
 }
 

@@ -1,5 +1,6 @@
 // Proves that a scoped run ends exactly as its strategy means it to, however often it's paused.
 import rewrite { Budget, ScopedOutcome }
+import ../machines { Machine }
 import ../programs { finish }
 import ../runs { Paused }
 import ../scoped_runs { ScopedPaused }
@@ -12,7 +13,6 @@ import ./moves { TermProgress, is_runnable }
 import ./outcomes {
   Total, ending_of, is_on_course, is_outcome_of, is_pause_of, meaning, new_machine, pause_ending,
 }
-import ./releases { annotated_take_step }
 import ./rewrites { TermOutcome, keeps_to }
 import ./scoped_moves { IntScopes, annotated_advance, apply_scoped, follows, is_scoped_progress }
 import ./settings { ScopedTables, Setting, place_of, setting_at }
@@ -88,7 +88,7 @@ pub fn exact_run(
 ) -> ScopedTermOutcome {
   claim same as run
   claim terminates
-  claim never panics except [add_to_count, "deep values"]
+  claim never panics except [Machine.rewrite, add_to_count, "deep values"]
   claim ending_of(unscoped(result)) == meaning(:scoped(tables, start), term, strategy, budget)
   claim is_scoped_outcome_of(tables, start, term, strategy, result)
 
@@ -124,7 +124,7 @@ pub fn exact_normalize(
 ) -> ScopedTermOutcome {
   claim same as normalize
   claim terminates
-  claim never panics except [add_to_count, "deep values"]
+  claim never panics except [Machine.rewrite, "deep values"]
   claim ending_of(unscoped(result))
     == meaning(:scoped(tables, start), term, :innermost(:rules(labels)), budget)
   claim is_scoped_outcome_of(tables, start, term, :innermost(:rules(labels)), result)
@@ -158,7 +158,7 @@ pub fn exact_resume(
   proved require is_scoped_pause_of(tables, start, origin, strategy, paused)
   claim same as resume
   claim terminates
-  claim never panics except [add_to_count, "deep values"]
+  claim never panics except [Machine.rewrite, "deep values"]
   claim ending_of(unscoped(result))
     == meaning(:scoped(tables, start), origin, strategy, paused.run.machine.steps + budget)
   claim is_scoped_outcome_of(tables, start, origin, strategy, result)
@@ -167,7 +167,7 @@ pub fn exact_resume(
   if budget == 0 { return :exhausted(paused) }
 
   var machine = take paused.run.machine
-  annotated_take_step(edit machine, take paused.run.replacement)
+  machine.rewrite(take paused.run.replacement)
   exact_spend(tables, machine, take paused.scopes, budget - 1, origin, strategy)
 }
 
@@ -243,7 +243,7 @@ fn exact_spend(
           return :exhausted(ScopedPaused { run: paused, scopes })
         }
 
-        annotated_take_step(edit machine, replacement)
+        machine.rewrite(replacement)
         left -= 1
       }
       :finished(tree, steps) => return :finished(tree, steps)

@@ -13,7 +13,6 @@ import ./compilation { annotated_compile }
 import ./equality { counting_for }
 import ./folds { CombineTable, annotated_fold }
 import ./outcomes { exact_normalize, exact_resume, exact_run, is_pause_of }
-import ./releases { annotated_release }
 import ./rewrites { TermOutcome, TermPaused, annotated_paused_tree }
 import ./scoped_moves { apply_scoped }
 import ./scoped_outcomes { ScopedTermOutcome, ScopedTermPaused, is_scoped_pause_of }
@@ -21,7 +20,7 @@ import ./settings { ScopedTables, place_of }
 import ./strategies { IntStrategy }
 import ./terms { Term, term_shape }
 import ./unfolds { GrowTable, annotated_unfold }
-import ./whole_trees { RuleTable, apply, is_well_formed }
+import ./whole_trees { RuleTable, TermMachine, apply }
 
 pub fn fold(table: CombineTable, term: Term) -> Int {
   claim same as annotated_fold
@@ -89,22 +88,6 @@ pub fn resume(
   paused.resume(budget, (label, subtree) => apply(table.answers, label, subtree))
 }
 
-fn release(take term: Term) {
-  claim same as annotated_release
-
-  term_shape.release(term)
-}
-
-// The answer doesn't depend on the loop that releases the replacement, so that's carried over by
-// itself, and this joins it to the rest.
-fn paused_tree_in_parts(take paused: TermPaused) -> Term {
-  proved require is_well_formed(paused.machine)
-  claim same as annotated_paused_tree
-
-  if paused.machine.has_cleanups { release(take paused.replacement) }
-  (take paused.machine).into_tree()
-}
-
 pub fn paused_tree(
   take paused: TermPaused,
   table: RuleTable,
@@ -112,7 +95,7 @@ pub fn paused_tree(
   strategy: IntStrategy,
 ) -> Term {
   proved require is_pause_of(:plain(table), origin, strategy, paused)
-  claim same as paused_tree_in_parts
+  claim same as annotated_paused_tree
 
   paused.tree()
 }
@@ -200,13 +183,6 @@ pub fn resume_scoped(
   )
 }
 
-fn scoped_paused_tree_in_parts(take paused: ScopedTermPaused) -> Term {
-  proved require is_well_formed(paused.run.machine)
-  claim same as scoped_outcomes.annotated_paused_tree
-
-  paused_tree_in_parts(take paused.run)
-}
-
 pub fn scoped_paused_tree(
   take paused: ScopedTermPaused,
   tables: ScopedTables,
@@ -215,7 +191,15 @@ pub fn scoped_paused_tree(
   strategy: IntStrategy,
 ) -> Term {
   proved require is_scoped_pause_of(tables, start, origin, strategy, paused)
-  claim same as scoped_paused_tree_in_parts
+  claim same as scoped_outcomes.annotated_paused_tree
 
   paused.tree()
+}
+
+// A run's claims excuse every panic in `Machine.rewrite`. This shows that it has only the one.
+pub fn make_rewrite(edit machine: TermMachine, take replacement: Term) {
+  proved require machine.steps < Int.max_value()
+  claim never panics
+
+  machine.rewrite(replacement)
 }
