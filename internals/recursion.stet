@@ -23,10 +23,10 @@ pub fn recurse<Seed, Head, Answer, E>(
 ) -> Answer fails E {
   check_count(1)
   var callers = List<Call<Seed, Head, Answer>>()
-  var call = Call<Seed, Head, Answer>.new(split(root))
-  var count = 1 + call.waiting.size
-  check_count(count)
   {
+    var call = Call<Seed, Head, Answer>.new(split(root))
+    var count = 1 + call.waiting.size
+    check_count(count)
     loop {
       if call.waiting.pop() is some(seed) {
         callers.push(call)

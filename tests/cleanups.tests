@@ -61,6 +61,17 @@ test "an unfold that passes its limit releases what it made" {
   expect Assets.numbers.sorted() == [2, 3]
 }
 
+test "it releases the newest seeds first" {
+  expect rewrite.unfold(shape, Asset { number: 1 }, 3, seed => {
+    (
+      Asset { number: 0 },
+      [Asset { number: 10 * seed.number }, Asset { number: 10 * seed.number + 1 }],
+    )
+  }) fails TooManyNodes { max_nodes: 3 }
+
+  expect Assets.numbers.filter(number => number > 0) == [1, 10, 101, 100, 11]
+}
+
 fn two_to_twenty(_label: Text, tree: Node) -> Node? {
   if tree.asset.number == 2 and tree.children.is_empty() { node(20, []) } else { none }
 }
