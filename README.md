@@ -50,12 +50,12 @@ fn show(take expr: Expr) -> Text {
 fn main() {
   expr = Expr.add(:variable("x"), :add(:number(2), :number(-2)))
   match rewrite.normalize(shape, expr, [Rule.add_numbers, :drop_zero], 100, apply) {
-    :finished(simplest, steps) => Console.print("{show(simplest)}, in {steps} steps")  // x, in 2 steps
+    :finished(simplest, steps) => Console.print("{show(simplest)}, in {steps} steps")
     :exhausted(paused) => Console.print("only got as far as {show(paused.tree())}")
   }
 }
 ```
-demo/main.stet is a longer program, which also unfolds, resumes a run, tidies markup and uses scopes.
+It prints `x, in 2 steps`. demo/main.stet is a longer program, which also unfolds, resumes a run, tidies markup and uses scopes.
 
 | Call | What it does |
 |-|-|
@@ -97,21 +97,23 @@ A strategy never fails. It makes some rewrites or none, and a rewrite is never u
 They nest, as in `:sequence([:top_down(:rule(:rename)), :innermost(:rules([:merge, :drop]))])`.
 
 ## Scopes
-A scoped run gives each rule its subtree's scope, which can be of any type that owns its data. You supply the root's scope, and a scope function, which works out each child's or closes that child. With the types above, and `Place` imported too, this sets x to 1 except in what's added to a variable called y:
+A scoped run gives each rule its subtree's scope, which can be of any type that owns its data. You supply the root's scope, and a scope function, which works out each child's or closes that child. With the types above, this sets x to 1 except in what's added to a variable called y:
 
 ```stet
+type Values = Map<Text, Int>
+
 // It's given the parent's scope, the parent's head, and the children to the left of this one.
-fn place_of(values: Map<Text, Int>, _parent: Operator, left: [Expr]) -> Place<Map<Text, Int>> {
+fn place_of(values: Values, _parent: Operator, left: [Expr]) -> rewrite.Place<Values> {
   if left.last() is some(:variable("y")) { :closed } else { :open(values) }
 }
 
-fn look_up(_label: Text, expr: Expr, values: Map<Text, Int>) -> Expr? {
+fn look_up(_label: Text, expr: Expr, values: Values) -> Expr? {
   if expr is :variable(name) { :number(try values.get(name)) } else { none }
 }
 
 fn main() {
   expr = Expr.add(:variable("x"), :add(:variable("y"), :variable("x")))
-  values = Map<Text, Int>.of_pairs([("x", 1)])
+  values = Values.of_pairs([("x", 1)])
   outcome = rewrite.normalize_scoped(shape, expr, ["look up"], 100, values, place_of, look_up)
   if outcome is :finished(known, _) { Console.print(show(known)) }  // (1 + (y + x))
 }

@@ -99,6 +99,38 @@ test "dropping a paused run releases its tree and its waiting replacement" {
   expect Assets.numbers.sorted() == [1, 2, 3, 4, 20]
 }
 
+fn two_over_three() -> Node { node(1, [node(2, [node(3, [])]), node(4, [])]) }
+
+test "a fold can move every asset to a new tree, and releasing that goes parents first" {
+  mirrored = rewrite.fold<Node, Asset, Node>(shape, two_over_three(), (asset, children) => {
+    var parent = Node { asset, children }
+    parent.children.reverse()
+    parent
+  }, has_cleanups: true)
+
+  expect show(mirrored) == "1[4, 2[3]]" and Assets.numbers.is_empty()
+
+  shape.release(mirrored)
+  expect Assets.numbers == [1, 4, 2, 3]
+}
+
+fn prune_two(take tree: Node, budget: Budget) -> Outcome<Node, Asset, Int> {
+  rewrite.normalize(shape, tree, [2], budget, (number, subtree) => {
+    if subtree.asset.number == number { node(20, []) } else { none }
+  }, has_cleanups: true)
+}
+
+test "taking a pause's tree releases its replacement, and a step releases a whole subtree" {
+  :exhausted(paused) = take prune_two(two_over_three(), 0) else panic("there's one step to take")
+  expect Assets.numbers.is_empty()
+
+  tree = paused.tree()
+  expect show(tree) == "1[2[3], 4]" and Assets.numbers == [20]
+
+  :finished(pruned, 1) = take prune_two(tree, 1) else panic("one step is enough")
+  expect show(pruned) == "1[20, 4]" and Assets.numbers == [20, 2, 3]
+}
+
 type Page = image(Asset) | framed(Asset, Page) | columns(Page, Page)
 type PageHead = image(Asset) | framed(Asset) | columns
 

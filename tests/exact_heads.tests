@@ -1,5 +1,5 @@
 // Counting only changes where `==` isn't exact, by the second shape that README.md shows.
-import rewrite { Children, Shape, Strategy }
+import rewrite { Children, Counting, Shape, Strategy }
 
 type Node = number(F64) | element(Text, Map<Text, Text>, List<Node>)
 type ExactHead = number(u64) | element(Text, List<(Text, Text)>)
@@ -82,4 +82,35 @@ test "a zero's sign is a change" {
 test "any number is changed just when its bits are" (x: F64) {
   (_, steps) = normalize(:number(x), :absolute)
   expect steps == Int(x.abs().bits() != x.bits())
+}
+
+// The head that a user would write first. Its `==` ignores the order of the attributes.
+type PlainHead = number(F64) | element(Text, Map<Text, Text>)
+
+const plain_shape = Shape<Node, PlainHead> { split: split_plain, rebuild: rebuild_plain }
+
+fn split_plain(take node: Node) -> (PlainHead, List<Node>) {
+  match take node {
+    :number(x) => (:number(x), [])
+    :element(tag, attributes, children) => (:element(tag, attributes), children)
+  }
+}
+
+fn rebuild_plain(take head: PlainHead, edit children: Children<Node>) -> Node {
+  match take head {
+    :number(x) => :number(x)
+    :element(tag, attributes) => :element(tag, attributes, children.rest())
+  }
+}
+
+fn sorted_with_a_plain_head(counting: Counting<Node, PlainHead>) -> (List<Text>, Int) {
+  node = with_attributes(["id", "class"])
+  outcome = rewrite.run(plain_shape, node, :rule(Rule.sort_attributes), 100, apply, counting)
+  :finished(:element(_, attributes, _), steps) = outcome else panic("one try always finishes")
+  (attributes.keys(), steps)
+}
+
+test "with a Map in the head, counting only changes drops a rewrite that just sorts it" {
+  expect sorted_with_a_plain_head(rewrite.changes_only()) == (["id", "class"], 0)
+  expect sorted_with_a_plain_head(rewrite.every_replacement()) == (["class", "id"], 1)
 }
