@@ -3,6 +3,7 @@
 pub module
 
 import ./internals/countings
+import ./internals/disposals { Disposal }
 import ./internals/machines { Machine }
 import ./internals/programs
 import ./internals/recursion
@@ -66,17 +67,7 @@ pub fn fold<Tree: Owned, Head: Owned, Answer, E>(
   combine: fn(take Head, take List<Answer>) -> Answer fails E,
   has_cleanups: Bool = false,
 ) -> Answer fails E {
-  recursion.recurse<Tree, Head, Answer, E>(
-    tree,
-    node => shape.split(node),
-    combine,
-    _ => {},
-    calls => if has_cleanups {
-      for call in take calls {
-        for subtree in take call.waiting { shape.release(subtree) }
-      }
-    },
-  )
+  recursion.fold(shape, tree, combine, Disposal(has_cleanups))
 }
 
 // A fold that only reads the tree, and gives `combine` each whole node. If you keep using your
@@ -99,16 +90,12 @@ pub fn unfold<Tree: Owned, Head: Owned, Seed, E>(
   grow: fn(take Seed) -> (Head, List<Seed>) fails E,
   has_cleanups: Bool = false,
 ) -> Tree fails TooManyNodes | E {
-  recursion.recurse(
+  recursion.unfold(
+    shape,
     seed,
     grow,
-    (head: Head, children: List<Tree>) => shape.join(head, children),
     count => if count > max_nodes { fail TooManyNodes { max_nodes } },
-    calls => if has_cleanups {
-      for call in take calls {
-        for subtree in take call.answers { shape.release(subtree) }
-      }
-    },
+    Disposal(has_cleanups),
   )
 }
 
@@ -135,7 +122,7 @@ pub fn run<Tree: Owned, Head: Owned, Label: Owned + Copy, E>(
   counting: Counting<Tree, Head> = every_replacement(),
   has_cleanups: Bool = false,
 ) -> Outcome<Tree, Head, Label> fails E {
-  machine = Machine.new(shape, tree, programs.compile(strategy), counting, has_cleanups)
+  machine = Machine.new(shape, tree, programs.compile(strategy), counting, Disposal(has_cleanups))
   runs.spend(machine, budget, apply)
 }
 
@@ -150,7 +137,7 @@ pub fn normalize<Tree: Owned, Head: Owned, Label: Owned + Copy, E>(
   counting: Counting<Tree, Head> = every_replacement(),
   has_cleanups: Bool = false,
 ) -> Outcome<Tree, Head, Label> fails E {
-  machine = Machine.new(shape, tree, programs.normalizer(labels), counting, has_cleanups)
+  machine = Machine.new(shape, tree, programs.normalizer(labels), counting, Disposal(has_cleanups))
   runs.spend(machine, budget, apply)
 }
 
@@ -169,7 +156,7 @@ pub fn run_scoped<Tree: Owned, Head: Owned, Label: Owned + Copy, Scope: Owned, E
   counting: Counting<Tree, Head> = every_replacement(),
   has_cleanups: Bool = false,
 ) -> ScopedOutcome<Tree, Head, Label, Scope> fails E {
-  machine = Machine.new(shape, tree, programs.compile(strategy), counting, has_cleanups)
+  machine = Machine.new(shape, tree, programs.compile(strategy), counting, Disposal(has_cleanups))
   scoped_runs.spend(machine, Scopes { root: scope }, budget, place_of, apply)
 }
 
@@ -186,6 +173,6 @@ pub fn normalize_scoped<Tree: Owned, Head: Owned, Label: Owned + Copy, Scope: Ow
   counting: Counting<Tree, Head> = every_replacement(),
   has_cleanups: Bool = false,
 ) -> ScopedOutcome<Tree, Head, Label, Scope> fails E {
-  machine = Machine.new(shape, tree, programs.normalizer(labels), counting, has_cleanups)
+  machine = Machine.new(shape, tree, programs.normalizer(labels), counting, Disposal(has_cleanups))
   scoped_runs.spend(machine, Scopes { root: scope }, budget, place_of, apply)
 }

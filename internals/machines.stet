@@ -2,12 +2,13 @@
 // calls, so that a run can stop between them when it has no budget left.
 
 import ./countings { Counting }
+import ./disposals { Disposal }
 import ./programs { Branch, Op, OpId, Program }
 import ./shapes { Shape }
 
 pub data Machine<Tree: Owned, Head: Owned, Label: Owned + Copy> {
   shape: Shape<Tree, Head>,
-  has_cleanups: Bool,  // If so, a subtree is only ever dropped by `Shape.release`.
+  disposal: Disposal,
   counting: Counting<Tree, Head>,
   ops: List<Op<Label>>,
   next: OpId,
@@ -39,11 +40,11 @@ pub fn Machine.new(
   take tree: Tree,
   take program: Program<Label>,
   counting: Counting<Tree, Head>,
-  has_cleanups: Bool = false,
+  disposal: Disposal,
 ) -> Machine<Tree, Head, Label> {
   Machine {
     shape,
-    has_cleanups,
+    disposal,
     counting,
     ops: take program.ops,
     next: program.start,
@@ -144,8 +145,10 @@ pub fn Machine.pass_over(edit self) { @next = programs.finish }
 
 // Makes the rewrite that `advance` found.
 pub fn Machine.rewrite(edit self, take replacement: Tree) {
-  if @has_cleanups {
-    @shape.release(replace(edit @focus, replacement))
+  // Every step comes here, so a focus that has no cleanups is overwritten where it is. A run of
+  // nothing but steps is 15% slower if it's always moved out, and 5% if Disposal makes this choice.
+  if @disposal.has_cleanups {
+    @disposal.drop_tree(@shape, replace(edit @focus, replacement))
   } else {
     @focus = replacement
   }
@@ -155,10 +158,9 @@ pub fn Machine.rewrite(edit self, take replacement: Tree) {
 
 // Drops the machine of a run that has failed.
 pub fn Machine.abandon(take self) {
-  if not @has_cleanups { return }
-
+  disposal = @disposal
   shape = @shape
-  shape.release(@into_tree())
+  disposal.drop_pieces(shape, self, machine => machine.into_tree())
 }
 
 // Rebuilds each of the focus's ancestors, and returns the whole tree.

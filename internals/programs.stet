@@ -39,8 +39,8 @@ pub inline fn compile<Label: Owned + Copy>(strategy: Strategy<Label>) -> Program
     strategy,
     whole => split(whole),
     (whole, parts) => program.add_strategy(whole, parts),
-    _ => {},
-    _ => {},
+    recursion.allow_any_count,
+    recursion.drop_calls,
   )
 
   program.start = start

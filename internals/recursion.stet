@@ -1,5 +1,8 @@
 // Recursion that keeps its stack on the heap. Folds and unfolds are both made from it.
 
+import ./disposals { Disposal }
+import ./shapes { Shape }
+
 // A call of the recursion that's waiting for its children's answers.
 pub data Call<Seed, Head, Answer> {
   head: Head,
@@ -24,6 +27,8 @@ pub fn recurse<Seed, Head, Answer, E>(
   check_count(1)
   var callers = List<Call<Seed, Head, Answer>>()
   {
+    // This is declared inside the block so that a failure drops it first, before its callers are
+    // abandoned. A user whose seeds have cleanups can see that order.
     var call = Call<Seed, Head, Answer>.new(split(root))
     var count = 1 + call.waiting.size
     check_count(count)
@@ -52,7 +57,46 @@ internal fn Call.new(take parts: (Head, List<Seed>)) -> Call<Seed, Head, Answer>
   call
 }
 
-// The same recursion over a tree that's only borrowed.
+// The `check_count` for a recursion that has no limit.
+internal fn allow_any_count(_count: Int) {}
+
+// The `abandon` for a recursion that only borrows its tree, and so has no subtree to take apart.
+internal fn drop_calls<Seed, Head, Answer>(take _calls: List<Call<Seed, Head, Answer>>) {}
+
+// A fold's seeds are subtrees, so one that fails has to dispose of those that it hasn't started.
+pub fn fold<Tree: Owned, Head: Owned, Answer, E>(
+  shape: Shape<Tree, Head>,
+  take tree: Tree,
+  combine: fn(take Head, take List<Answer>) -> Answer fails E,
+  disposal: Disposal,
+) -> Answer fails E {
+  recurse<Tree, Head, Answer, E>(
+    tree,
+    node => shape.split(node),
+    combine,
+    allow_any_count,
+    calls => disposal.drop_holders(shape, calls, call => call.waiting.take()),
+  )
+}
+
+// An unfold's answers are subtrees, so one that fails has to dispose of those that it has finished.
+pub fn unfold<Tree: Owned, Head: Owned, Seed, E>(
+  shape: Shape<Tree, Head>,
+  take seed: Seed,
+  grow: fn(take Seed) -> (Head, List<Seed>) fails E,
+  check_count: fn(Int) fails E,
+  disposal: Disposal,
+) -> Tree fails E {
+  recurse<Seed, Head, Tree, E>(
+    seed,
+    grow,
+    (head, children) => shape.join(head, children),
+    check_count,
+    calls => disposal.drop_holders(shape, calls, call => call.answers.take()),
+  )
+}
+
+// A fold of a tree that's only borrowed.
 pub fn fold_borrowed<Tree, Answer, E>(
   tree: Tree,
   children: fn(Tree) -> List<read Tree>,
@@ -62,7 +106,7 @@ pub fn fold_borrowed<Tree, Answer, E>(
     tree,
     node => (node, children(node)),
     (node, answers) => combine(node, answers),
-    _ => {},
-    _ => {},
+    allow_any_count,
+    drop_calls,
   )
 }

@@ -53,7 +53,7 @@ pub fn Paused.resume<Tree: Owned, Head: Owned, Label: Owned + Copy, E>(
 
 // Returns the whole tree, with every rewrite that has been made so far.
 pub fn Paused.tree(take self) -> Tree {
-  if @machine.has_cleanups { @machine.shape.release(take @replacement) }
+  @machine.disposal.drop_tree(@machine.shape, take @replacement)
   (take @machine).into_tree()
 }
 

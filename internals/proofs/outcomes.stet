@@ -14,7 +14,7 @@ import ./op_meanings { ops_follow_strategy }
 import ./rewrites { TermOutcome, TermPaused }
 import ./settings { Setting, counts_as }
 import ./strategies { IntStrategy }
-import ./terms { Term, add_to_count, term_shape }
+import ./terms { Term, add_to_count, term_disposal, term_shape }
 import ./whole_trees { RuleTable, TermMachine, machine_tree }
 import ./work { a_move_is_work_done, work_left }
 
@@ -200,7 +200,8 @@ pub fn new_machine(
   proved require is_compiled(program, strategy)
   claim is_on_course(setting, term, strategy, result) and result.steps == 0
 
-  machine = Machine.new(term_shape, term, program, counting_for(setting.is_changes_only()))
+  machine =
+    Machine.new(term_shape, term, program, counting_for(setting.is_changes_only()), term_disposal)
   prove every total: Total {
     destination(Context { setting, budget: total.budget }, machine)
       == meaning(setting, term, strategy, total.budget)

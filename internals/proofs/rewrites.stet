@@ -8,7 +8,7 @@ import ./compilation { annotated_compile, uses_labels_of }
 import ./equality { counting_for }
 import ./settings { Setting, child_setting, counts_as, rules_of, setting_at }
 import ./strategies { IntStrategy, labels_of }
-import ./terms { Term, term_shape }
+import ./terms { Term, term_disposal, term_shape }
 import ./whole_trees {
   RuleTable, TermFrame, TermMachine, apply, around, is_well_formed, machine_tree, rewrite_by,
   whole_tree,
@@ -155,7 +155,13 @@ pub fn annotated_run(
   proof reached_at_once(:plain(table), strategy, term)
   annotated_spend(
     table,
-    Machine.new(term_shape, term, annotated_compile(strategy), counting_for(table.is_changes_only)),
+    Machine.new(
+      term_shape,
+      term,
+      annotated_compile(strategy),
+      counting_for(table.is_changes_only),
+      term_disposal,
+    ),
     budget,
     term,
     strategy,
@@ -188,7 +194,13 @@ pub fn legitimate_normalize(
   proof reached_at_once(:plain(table), strategy, term)
   annotated_spend(
     table,
-    Machine.new(term_shape, term, programs.normalizer(labels), counting_for(table.is_changes_only)),
+    Machine.new(
+      term_shape,
+      term,
+      programs.normalizer(labels),
+      counting_for(table.is_changes_only),
+      term_disposal,
+    ),
     budget,
     term,
     strategy,

@@ -17,7 +17,7 @@ import ./scoped_moves { IntScopes, annotated_advance, follows, is_scoped_progres
 import ./scoped_outcomes { ScopedTermOutcome, ScopedTermPaused, has_scopes, unscoped }
 import ./settings { ScopedTables, Setting, setting_at }
 import ./strategies { IntStrategy }
-import ./terms { Term, term_shape }
+import ./terms { Term, term_disposal, term_shape }
 import ./whole_trees { TermMachine, machine_tree }
 
 spec fn is_legitimate_in(
@@ -45,8 +45,13 @@ pub fn legitimate_run(
   claim keeps_to(unscoped(result), budget)
 
   proof reached_at_once(:scoped(tables, start), strategy, term)
-  machine =
-    Machine.new(term_shape, term, annotated_compile(strategy), counting_for(tables.is_changes_only))
+  machine = Machine.new(
+    term_shape,
+    term,
+    annotated_compile(strategy),
+    counting_for(tables.is_changes_only),
+    term_disposal,
+  )
   legitimate_spend(tables, machine, Scopes { root: start }, budget, term, strategy)
 }
 
@@ -63,8 +68,13 @@ pub fn legitimate_normalize(
 
   strategy = IntStrategy.innermost(:rules(labels))
   proof reached_at_once(:scoped(tables, start), strategy, term)
-  machine =
-    Machine.new(term_shape, term, programs.normalizer(labels), counting_for(tables.is_changes_only))
+  machine = Machine.new(
+    term_shape,
+    term,
+    programs.normalizer(labels),
+    counting_for(tables.is_changes_only),
+    term_disposal,
+  )
   legitimate_spend(tables, machine, Scopes { root: start }, budget, term, strategy)
 }
 

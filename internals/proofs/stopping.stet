@@ -18,7 +18,7 @@ import ./scoped_moves { apply_scoped }
 import ./scoped_outcomes { ScopedTermOutcome, ScopedTermPaused, is_scoped_pause_of }
 import ./settings { ScopedTables, place_of }
 import ./strategies { IntStrategy }
-import ./terms { Term, term_shape }
+import ./terms { Term, term_disposal, term_shape }
 import ./unfolds { GrowTable, annotated_unfold }
 import ./whole_trees { RuleTable, TermMachine, apply }
 
@@ -44,8 +44,13 @@ pub fn unfold(table: GrowTable, root: Int, max_nodes: Int) -> Term fails TooMany
 fn run_machine(table: RuleTable, term: Term, strategy: IntStrategy, budget: Budget) -> TermOutcome {
   claim same as exact_run
 
-  machine =
-    Machine.new(term_shape, term, annotated_compile(strategy), counting_for(table.is_changes_only))
+  machine = Machine.new(
+    term_shape,
+    term,
+    annotated_compile(strategy),
+    counting_for(table.is_changes_only),
+    term_disposal,
+  )
   runs.spend(machine, budget, (label, subtree) => apply(table.answers, label, subtree))
 }
 
@@ -115,6 +120,7 @@ fn run_scoped_machine(
       term,
       annotated_compile(strategy),
       counting_for(tables.is_changes_only),
+      term_disposal,
     ),
     Scopes { root: start },
     budget,

@@ -7,10 +7,12 @@
 // and `claim same as` proves that whenever the real code returns or fails, the annotated function
 // does the same. Its claims are therefore true of the real code.
 import rewrite { Children, Shape }
+import ../disposals { Disposal }
 
 pub data Term { symbol: Int, children: List<Term> }
 
 pub const term_shape = Shape<Term, Int> { split: split_term, rebuild: rebuild_term }
+pub const term_disposal = Disposal(has_cleanups: false)
 
 fn split_term(take term: Term) -> (Int, List<Term>) { (term.symbol, take term.children) }
 
