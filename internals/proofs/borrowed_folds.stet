@@ -20,7 +20,7 @@ fn children_of(term: Term) -> List<read Term> {
 }
 
 // This is inline so that stopping.stet can follow its loop.
-pub inline fn fold_borrowed(table: NodeTable, term: Term) -> Int {
+pub inline fn real_fold_borrowed(table: NodeTable, term: Term) -> Int {
   rewrite.fold_borrowed<Term, Int>(term, children_of, (node, answers) => {
     combine(table, node, answers)
   })
@@ -35,7 +35,7 @@ spec fn recursive_fold(table: NodeTable, term: Term) -> Int {
 type BorrowedCall = Call<read Term, read Term, Int>
 
 pub fn annotated_fold_borrowed(table: NodeTable, term: Term) -> Int {
-  claim same as fold_borrowed
+  claim same as real_fold_borrowed
   claim terminates
   claim never panics except [add_to_count, "deep values"]
   claim result == recursive_fold(table, term)

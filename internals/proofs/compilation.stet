@@ -92,12 +92,12 @@ pub spec fn is_compiled(program: IntProgram, strategy: IntStrategy) -> Bool {
   is_ordered(program.ops) and implements(program.ops, program.start, strategy)
 }
 
-pub fn compile(strategy: IntStrategy) -> IntProgram { programs.compile(strategy) }
+pub fn real_compile(strategy: IntStrategy) -> IntProgram { programs.compile(strategy) }
 
 type CompileCall = Call<read IntStrategy, read IntStrategy, OpId>
 
 pub fn annotated_compile(strategy: IntStrategy) -> IntProgram {
-  claim same as compile
+  claim same as real_compile
   claim terminates
   claim never panics except [add_to_count]
   claim is_compiled(result, strategy)

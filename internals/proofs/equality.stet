@@ -12,7 +12,7 @@ pub spec fn is_counting(counting: Counting<Term, Int>) -> Bool {
   counting == counting_for(true) or counting == counting_for(false)
 }
 
-fn is_change(comparer: Comparer<Term, Int>, term: Term, replacement: Term) -> Bool {
+fn real_is_change(comparer: Comparer<Term, Int>, term: Term, replacement: Term) -> Bool {
   proved require counting_for(true).comparer == some(comparer)
 
   comparer.is_change(term_shape, term, replacement)
@@ -20,7 +20,7 @@ fn is_change(comparer: Comparer<Term, Int>, term: Term, replacement: Term) -> Bo
 
 pub fn annotated_is_change(comparer: Comparer<Term, Int>, term: Term, replacement: Term) -> Bool {
   proved require counting_for(true).comparer == some(comparer)
-  claim same as is_change
+  claim same as real_is_change
   claim terminates
   claim never panics
   claim result == (replacement != term)

@@ -10,7 +10,7 @@ fn combine(table: CombineTable, symbol: Int, answers: [Int]) -> Int {
   table.get((symbol, copy answers)) else 0
 }
 
-pub fn fold(table: CombineTable, term: Term) -> Int {
+pub fn real_fold(table: CombineTable, term: Term) -> Int {
   rewrite.fold<Term, Int, Int>(term_shape, term, (symbol, answers) => {
     combine(table, symbol, answers)
   })
@@ -25,7 +25,7 @@ spec fn recursive_fold(table: CombineTable, term: Term) -> Int {
 type FoldCall = Call<Term, Int, Int>
 
 pub fn annotated_fold(table: CombineTable, term: Term) -> Int {
-  claim same as fold
+  claim same as real_fold
   claim terminates
   claim never panics except [add_to_count]
   claim result == recursive_fold(table, term)

@@ -103,9 +103,9 @@ pub spec fn outer_frames(machine: TermMachine) -> [TermFrame] {
   machine.frames[..max(machine.frames.size - 1, 0)]
 }
 
-pub fn advance(answers: Answers, take machine: TermMachine) -> TermProgress {
+pub fn exact_advance(answers: Answers, take machine: TermMachine) -> TermProgress {
   proved require is_runnable(machine)
-  claim same as whole_trees.advance
+  claim same as whole_trees.real_advance
   claim is_progress(table_for(machine, answers), machine, result)
 
   spec before = machine

@@ -37,13 +37,13 @@ spec fn is_traversal(strategy: IntStrategy) -> Bool {
   strategy is :top_down(_) | :bottom_up(_) | :innermost(_)
 }
 
-pub fn annotated_normalize(
+pub fn normal_after_normalize(
   table: RuleTable,
   term: Term,
   labels: [Int],
   budget: Budget,
 ) -> TermOutcome {
-  claim same as rewrites.normalize
+  claim same as rewrites.real_normalize
   claim if result is :finished(tree, _) { is_normal(:plain(table), labels, tree) }
   claim if result is :exhausted(paused) {
     is_pause_of(:plain(table), term, :innermost(:rules(labels)), paused)
@@ -54,14 +54,14 @@ pub fn annotated_normalize(
   outcome
 }
 
-pub fn normalizing_run(
+pub fn normal_after_run(
   table: RuleTable,
   term: Term,
   strategy: IntStrategy,
   budget: Budget,
 ) -> TermOutcome {
   proved require is_normalizing(strategy)
-  claim same as rewrites.run
+  claim same as rewrites.real_run
   claim if result is :finished(tree, _) { is_normal(:plain(table), labels_of(strategy), tree) }
   claim if result is :exhausted(paused) { is_pause_of(:plain(table), term, strategy, paused) }
 
@@ -69,7 +69,7 @@ pub fn normalizing_run(
   exact_run(table, term, strategy, budget)
 }
 
-pub fn normalizing_resume(
+pub fn normal_after_resume(
   table: RuleTable,
   take paused: TermPaused,
   budget: Budget,
@@ -77,7 +77,7 @@ pub fn normalizing_resume(
   strategy: IntStrategy,
 ) -> TermOutcome {
   proved require is_normalizing(strategy), is_pause_of(:plain(table), origin, strategy, paused)
-  claim same as rewrites.resume
+  claim same as rewrites.real_resume
   claim if result is :finished(tree, _) { is_normal(:plain(table), labels_of(strategy), tree) }
   claim if result is :exhausted(again) { is_pause_of(:plain(table), origin, strategy, again) }
 
@@ -85,14 +85,14 @@ pub fn normalizing_resume(
   exact_resume(table, paused, budget, origin, strategy)
 }
 
-pub fn scoped_normalize(
+pub fn normal_after_scoped_normalize(
   tables: ScopedTables,
   term: Term,
   labels: [Int],
   budget: Budget,
   start: Int,
 ) -> ScopedTermOutcome {
-  claim same as scoped_outcomes.normalize
+  claim same as scoped_outcomes.real_normalize
   claim if result is :finished(tree, _) { is_normal(:scoped(tables, start), labels, tree) }
   claim if result is :exhausted(paused) {
     is_scoped_pause_of(tables, start, term, :innermost(:rules(labels)), paused)
@@ -103,7 +103,7 @@ pub fn scoped_normalize(
   outcome
 }
 
-pub fn scoped_normalizing_run(
+pub fn normal_after_scoped_run(
   tables: ScopedTables,
   term: Term,
   strategy: IntStrategy,
@@ -111,7 +111,7 @@ pub fn scoped_normalizing_run(
   start: Int,
 ) -> ScopedTermOutcome {
   proved require is_normalizing(strategy)
-  claim same as scoped_outcomes.run
+  claim same as scoped_outcomes.real_run
   claim if result is :finished(tree, _) {
     is_normal(:scoped(tables, start), labels_of(strategy), tree)
   }
@@ -124,7 +124,7 @@ pub fn scoped_normalizing_run(
   scoped_outcomes.exact_run(tables, term, strategy, budget, start)
 }
 
-pub fn scoped_normalizing_resume(
+pub fn normal_after_scoped_resume(
   tables: ScopedTables,
   take paused: ScopedTermPaused,
   budget: Budget,
@@ -134,7 +134,7 @@ pub fn scoped_normalizing_resume(
 ) -> ScopedTermOutcome {
   proved require is_normalizing(strategy),
     is_scoped_pause_of(tables, start, origin, strategy, paused)
-  claim same as scoped_outcomes.resume
+  claim same as scoped_outcomes.real_resume
   claim if result is :finished(tree, _) {
     is_normal(:scoped(tables, start), labels_of(strategy), tree)
   }

@@ -92,7 +92,7 @@ pub fn exact_run(
   strategy: IntStrategy,
   budget: Budget,
 ) -> TermOutcome {
-  claim same as rewrites.run
+  claim same as rewrites.real_run
   claim terminates
   claim never panics except [Machine.rewrite, add_to_count, "deep values"]
   claim ending_of(result) == meaning(:plain(table), term, strategy, budget)
@@ -108,7 +108,7 @@ pub fn exact_run(
 }
 
 pub fn exact_normalize(table: RuleTable, term: Term, labels: [Int], budget: Budget) -> TermOutcome {
-  claim same as rewrites.normalize
+  claim same as rewrites.real_normalize
   claim terminates
   claim never panics except [Machine.rewrite, "deep values"]
   claim ending_of(result) == meaning(:plain(table), term, :innermost(:rules(labels)), budget)
@@ -132,7 +132,7 @@ pub fn exact_resume(
   strategy: IntStrategy,
 ) -> TermOutcome {
   proved require is_pause_of(:plain(table), origin, strategy, paused)
-  claim same as rewrites.resume
+  claim same as rewrites.real_resume
   claim terminates
   claim never panics except [Machine.rewrite, "deep values"]
   claim ending_of(result) == meaning(:plain(table), origin, strategy, paused.machine.steps + budget)
@@ -147,16 +147,16 @@ pub fn exact_resume(
 }
 
 // Runs with the first budget, and resumes with each of the later ones for as long as it's needed.
-pub fn run_in_slices(
+pub fn real_run_in_slices(
   table: RuleTable,
   term: Term,
   strategy: IntStrategy,
   first: Budget,
   later: [Budget],
 ) -> TermOutcome {
-  var outcome = rewrites.run(table, term, strategy, first)
+  var outcome = rewrites.real_run(table, term, strategy, first)
   for budget in later {
-    if outcome is :exhausted(paused) { outcome = rewrites.resume(table, paused, budget) }
+    if outcome is :exhausted(paused) { outcome = rewrites.real_resume(table, paused, budget) }
   }
 
   outcome
@@ -170,7 +170,7 @@ pub fn exact_run_in_slices(
   first: Budget,
   later: [Budget],
 ) -> TermOutcome {
-  claim same as run_in_slices
+  claim same as real_run_in_slices
   claim ending_of(result) == meaning(:plain(table), term, strategy, first + later.sum())
 
   var outcome = exact_run(table, term, strategy, first)
@@ -226,7 +226,7 @@ fn exact_spend(
   strategy: IntStrategy,
 ) -> TermOutcome {
   proved require is_on_course(:plain(table), origin, strategy, start)
-  claim same as rewrites.spend
+  claim same as rewrites.real_spend
   claim ending_of(result) == meaning(:plain(table), origin, strategy, start.steps + budget)
   claim is_outcome_of(:plain(table), origin, strategy, result)
     and rewrites.keeps_to(result, start.steps + budget)
@@ -239,7 +239,7 @@ fn exact_spend(
     decreases (left, work_left(machine))
 
     spec before = machine
-    progress = moves.advance(table.answers, machine)
+    progress = moves.exact_advance(table.answers, machine)
     prove every total: Total {
       destinations.keeps_destination(
         Context { setting: :plain(table), budget: total.budget },

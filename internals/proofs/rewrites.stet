@@ -131,7 +131,12 @@ pub spec fn keeps_to(outcome: TermOutcome, limit: Int) -> Bool {
   }
 }
 
-pub fn run(table: RuleTable, term: Term, strategy: IntStrategy, budget: Budget) -> TermOutcome {
+pub fn real_run(
+  table: RuleTable,
+  term: Term,
+  strategy: IntStrategy,
+  budget: Budget,
+) -> TermOutcome {
   rewrite.run(
     term_shape,
     term,
@@ -142,18 +147,18 @@ pub fn run(table: RuleTable, term: Term, strategy: IntStrategy, budget: Budget) 
   )
 }
 
-pub fn annotated_run(
+pub fn legitimate_run(
   table: RuleTable,
   term: Term,
   strategy: IntStrategy,
   budget: Budget,
 ) -> TermOutcome {
-  claim same as run
+  claim same as real_run
   claim is_legitimate(:plain(table), strategy, term, result)
   claim keeps_to(result, budget)
 
   proof reached_at_once(:plain(table), strategy, term)
-  annotated_spend(
+  legitimate_spend(
     table,
     Machine.new(
       term_shape,
@@ -168,7 +173,7 @@ pub fn annotated_run(
   )
 }
 
-pub fn normalize(table: RuleTable, term: Term, labels: [Int], budget: Budget) -> TermOutcome {
+pub fn real_normalize(table: RuleTable, term: Term, labels: [Int], budget: Budget) -> TermOutcome {
   rewrite.normalize(
     term_shape,
     term,
@@ -186,13 +191,13 @@ pub fn legitimate_normalize(
   labels: [Int],
   budget: Budget,
 ) -> TermOutcome {
-  claim same as normalize
+  claim same as real_normalize
   claim is_legitimate(:plain(table), :innermost(:rules(labels)), term, result)
     and keeps_to(result, budget)
 
   strategy = IntStrategy.innermost(:rules(labels))
   proof reached_at_once(:plain(table), strategy, term)
-  annotated_spend(
+  legitimate_spend(
     table,
     Machine.new(
       term_shape,
@@ -207,11 +212,11 @@ pub fn legitimate_normalize(
   )
 }
 
-pub fn resume(table: RuleTable, take paused: TermPaused, budget: Budget) -> TermOutcome {
+pub fn real_resume(table: RuleTable, take paused: TermPaused, budget: Budget) -> TermOutcome {
   paused.resume(budget, (label, subtree) => apply(table.answers, label, subtree))
 }
 
-pub fn annotated_resume(
+pub fn legitimate_resume(
   table: RuleTable,
   take paused: TermPaused,
   budget: Budget,
@@ -219,23 +224,23 @@ pub fn annotated_resume(
   strategy: IntStrategy,
 ) -> TermOutcome {
   proved require is_legitimate_pause(:plain(table), strategy, origin, paused)
-  claim same as resume
+  claim same as real_resume
   claim is_legitimate(:plain(table), strategy, origin, result)
   claim keeps_to(result, paused.machine.steps + budget)
 
   if budget == 0 { return :exhausted(paused) }
 
   var machine = take paused.machine
-  make_rewrite(:plain(table), strategy, origin, edit machine, take paused.replacement)
-  annotated_spend(table, machine, budget - 1, origin, strategy)
+  legitimate_step(:plain(table), strategy, origin, edit machine, take paused.replacement)
+  legitimate_spend(table, machine, budget - 1, origin, strategy)
 }
 
-pub fn paused_tree(take paused: TermPaused) -> Term { paused.tree() }
+pub fn real_paused_tree(take paused: TermPaused) -> Term { paused.tree() }
 
 // The claims here are about a paused run's machine, and these two are what a user sees of it.
 pub fn annotated_paused_tree(take paused: TermPaused) -> Term {
   proved require is_well_formed(paused.machine)
-  claim same as paused_tree
+  claim same as real_paused_tree
   claim terminates
   claim never panics
   claim result == machine_tree(paused.machine)
@@ -247,11 +252,11 @@ pub proof fn paused_steps_are_the_machines(paused: TermPaused) {
   claim paused.steps() == paused.machine.steps
 }
 
-pub fn spend(table: RuleTable, take start: TermMachine, budget: Budget) -> TermOutcome {
+pub fn real_spend(table: RuleTable, take start: TermMachine, budget: Budget) -> TermOutcome {
   runs.spend(start, budget, (label, subtree) => apply(table.answers, label, subtree))
 }
 
-pub fn annotated_spend(
+pub fn legitimate_spend(
   table: RuleTable,
   take start: TermMachine,
   budget: Budget,
@@ -259,7 +264,7 @@ pub fn annotated_spend(
   strategy: IntStrategy,
 ) -> TermOutcome {
   proved require is_on_the_way(:plain(table), strategy, origin, start)
-  claim same as spend
+  claim same as real_spend
   claim is_legitimate(:plain(table), strategy, origin, result)
   claim keeps_to(result, start.steps + budget)
 
@@ -276,7 +281,7 @@ pub fn annotated_spend(
       :found(ready, replacement) => {
         machine = ready
         if left == 0 { return :exhausted(Paused { machine, replacement }) }
-        make_rewrite(setting, strategy, origin, edit machine, replacement)
+        legitimate_step(setting, strategy, origin, edit machine, replacement)
         left -= 1
       }
       :finished(tree, steps) => return :finished(tree, steps)
@@ -284,7 +289,7 @@ pub fn annotated_spend(
   }
 }
 
-pub fn make_rewrite(
+pub fn legitimate_step(
   setting: Setting,
   strategy: IntStrategy,
   origin: Term,

@@ -74,7 +74,7 @@ pub spec fn before_passing(root: Setting, progress: TermProgress) -> TermProgres
   }
 }
 
-pub fn advance(
+pub fn real_advance(
   tables: ScopedTables,
   edit scopes: IntScopes,
   take machine: TermMachine,
@@ -86,14 +86,14 @@ pub fn advance(
   )
 }
 
-pub fn annotated_advance(
+pub fn exact_advance(
   tables: ScopedTables,
   edit scopes: IntScopes,
   take machine: TermMachine,
 ) -> TermProgress {
   proved require is_runnable(machine), follows(tables, scopes, machine)
   proved require counts_as(:scoped(tables, scopes.root), machine)
-  claim same as advance
+  claim same as real_advance
   claim scopes.root == old scopes.root
   claim if result is :moved(next) | :found(next, _) { follows(tables, scopes, next) }
   claim is_scoped_progress(:scoped(tables, scopes.root), machine, result)
@@ -108,7 +108,7 @@ pub fn annotated_advance(
     kept_frames -= 1
   }
 
-  var progress = moves.advance(rules_in(tables, scopes.innermost()), machine)
+  var progress = moves.exact_advance(rules_in(tables, scopes.innermost()), machine)
   if edit progress is :moved(moved) and moved.frames.get(kept_frames) is some(:parent(parent)) {
     prove moved.frames.size == kept_frames + 1
       and outer_frames(moved) == before.frames[..kept_frames]

@@ -14,7 +14,7 @@ import ./outcomes {
   Total, ending_of, is_on_course, is_outcome_of, is_pause_of, meaning, new_machine, pause_ending,
 }
 import ./rewrites { TermOutcome, keeps_to }
-import ./scoped_moves { IntScopes, annotated_advance, apply_scoped, follows, is_scoped_progress }
+import ./scoped_moves { IntScopes, exact_advance, apply_scoped, follows, is_scoped_progress }
 import ./settings { ScopedTables, Setting, place_of, setting_at }
 import ./strategies { IntStrategy }
 import ./terms { Term, add_to_count, term_shape }
@@ -59,7 +59,7 @@ pub spec fn is_scoped_pause_of(
     and has_scopes(tables, start, paused)
 }
 
-pub fn run(
+pub fn real_run(
   tables: ScopedTables,
   term: Term,
   strategy: IntStrategy,
@@ -86,7 +86,7 @@ pub fn exact_run(
   budget: Budget,
   start: Int,
 ) -> ScopedTermOutcome {
-  claim same as run
+  claim same as real_run
   claim terminates
   claim never panics except [Machine.rewrite, add_to_count, "deep values"]
   claim ending_of(unscoped(result)) == meaning(:scoped(tables, start), term, strategy, budget)
@@ -96,7 +96,7 @@ pub fn exact_run(
   exact_spend(tables, machine, Scopes { root: start }, budget, term, strategy)
 }
 
-pub fn normalize(
+pub fn real_normalize(
   tables: ScopedTables,
   term: Term,
   labels: [Int],
@@ -122,7 +122,7 @@ pub fn exact_normalize(
   budget: Budget,
   start: Int,
 ) -> ScopedTermOutcome {
-  claim same as normalize
+  claim same as real_normalize
   claim terminates
   claim never panics except [Machine.rewrite, "deep values"]
   claim ending_of(unscoped(result))
@@ -134,7 +134,7 @@ pub fn exact_normalize(
   exact_spend(tables, machine, Scopes { root: start }, budget, term, strategy)
 }
 
-pub fn resume(
+pub fn real_resume(
   tables: ScopedTables,
   take paused: ScopedTermPaused,
   budget: Budget,
@@ -156,7 +156,7 @@ pub fn exact_resume(
   strategy: IntStrategy,
 ) -> ScopedTermOutcome {
   proved require is_scoped_pause_of(tables, start, origin, strategy, paused)
-  claim same as resume
+  claim same as real_resume
   claim terminates
   claim never panics except [Machine.rewrite, "deep values"]
   claim ending_of(unscoped(result))
@@ -171,12 +171,12 @@ pub fn exact_resume(
   exact_spend(tables, machine, take paused.scopes, budget - 1, origin, strategy)
 }
 
-pub fn paused_tree(take paused: ScopedTermPaused) -> Term { paused.tree() }
+pub fn real_paused_tree(take paused: ScopedTermPaused) -> Term { paused.tree() }
 
 // The claims here are about a pause's machine, and these two are what a user sees of it.
 pub fn annotated_paused_tree(take paused: ScopedTermPaused) -> Term {
   proved require is_well_formed(paused.run.machine)
-  claim same as paused_tree
+  claim same as real_paused_tree
   claim terminates
   claim never panics
   claim result == machine_tree(paused.run.machine)
@@ -188,7 +188,7 @@ pub proof fn paused_steps_are_the_machines(paused: ScopedTermPaused) {
   claim paused.steps() == paused.run.machine.steps
 }
 
-pub fn spend(
+pub fn real_spend(
   tables: ScopedTables,
   take start: TermMachine,
   take scopes: IntScopes,
@@ -216,7 +216,7 @@ fn exact_spend(
 
   proved require is_on_course(:scoped(tables, scopes.root), origin, strategy, start),
     follows(tables, scopes, start)
-  claim same as spend
+  claim same as real_spend
   claim ending_of(unscoped(result)) == meaning(root, origin, strategy, start.steps + budget)
   claim is_scoped_outcome_of(tables, first, origin, strategy, result)
 
@@ -231,7 +231,7 @@ fn exact_spend(
     decreases (left, work_left(machine))
 
     spec before = machine
-    progress = annotated_advance(tables, edit scopes, machine)
+    progress = exact_advance(tables, edit scopes, machine)
     proof stays_on_course(root, before, progress)
     match take progress {
       :moved(moved) => machine = moved

@@ -10,10 +10,10 @@ import ./compilation { annotated_compile }
 import ./equality { counting_for }
 import ./moves { TermProgress, is_runnable }
 import ./rewrites {
-  is_legitimate, is_legitimate_pause, is_on_the_way, keeps_to, make_rewrite, reached_at_once,
+  is_legitimate, is_legitimate_pause, is_on_the_way, keeps_to, legitimate_step, reached_at_once,
   some_rule_gives,
 }
-import ./scoped_moves { IntScopes, annotated_advance, follows, is_scoped_progress }
+import ./scoped_moves { IntScopes, exact_advance, follows, is_scoped_progress }
 import ./scoped_outcomes { ScopedTermOutcome, ScopedTermPaused, has_scopes, unscoped }
 import ./settings { ScopedTables, Setting, setting_at }
 import ./strategies { IntStrategy }
@@ -40,7 +40,7 @@ pub fn legitimate_run(
   budget: Budget,
   start: Int,
 ) -> ScopedTermOutcome {
-  claim same as scoped_outcomes.run
+  claim same as scoped_outcomes.real_run
   claim is_legitimate_in(tables, start, strategy, term, result)
   claim keeps_to(unscoped(result), budget)
 
@@ -62,7 +62,7 @@ pub fn legitimate_normalize(
   budget: Budget,
   start: Int,
 ) -> ScopedTermOutcome {
-  claim same as scoped_outcomes.normalize
+  claim same as scoped_outcomes.real_normalize
   claim is_legitimate_in(tables, start, :innermost(:rules(labels)), term, result)
   claim keeps_to(unscoped(result), budget)
 
@@ -87,14 +87,20 @@ pub fn legitimate_resume(
   strategy: IntStrategy,
 ) -> ScopedTermOutcome {
   proved require is_legitimate_in(tables, start, strategy, origin, :exhausted(paused))
-  claim same as scoped_outcomes.resume
+  claim same as scoped_outcomes.real_resume
   claim is_legitimate_in(tables, start, strategy, origin, result)
   claim keeps_to(unscoped(result), paused.run.machine.steps + budget)
 
   if budget == 0 { return :exhausted(paused) }
 
   var machine = take paused.run.machine
-  make_rewrite(:scoped(tables, start), strategy, origin, edit machine, take paused.run.replacement)
+  legitimate_step(
+    :scoped(tables, start),
+    strategy,
+    origin,
+    edit machine,
+    take paused.run.replacement,
+  )
   legitimate_spend(tables, machine, take paused.scopes, budget - 1, origin, strategy)
 }
 
@@ -108,7 +114,7 @@ fn legitimate_spend(
 ) -> ScopedTermOutcome {
   proved require is_on_the_way(:scoped(tables, scopes.root), strategy, origin, start)
   proved require is_runnable(start), follows(tables, scopes, start)
-  claim same as scoped_outcomes.spend
+  claim same as scoped_outcomes.real_spend
   claim is_legitimate_in(tables, (old scopes).root, strategy, origin, result)
   claim keeps_to(unscoped(result), start.steps + budget)
 
@@ -121,7 +127,7 @@ fn legitimate_spend(
     invariant left >= 0 and machine.steps + left == limit
 
     spec before = machine
-    progress = annotated_advance(tables, edit scopes, machine)
+    progress = exact_advance(tables, edit scopes, machine)
     proof stays_on_the_way(root, strategy, origin, before, progress)
     match take progress {
       :moved(moved) => machine = moved
@@ -131,7 +137,7 @@ fn legitimate_spend(
           return :exhausted(ScopedPaused { run: Paused { machine, replacement }, scopes })
         }
 
-        make_rewrite(root, strategy, origin, edit machine, replacement)
+        legitimate_step(root, strategy, origin, edit machine, replacement)
         left -= 1
       }
       :finished(tree, steps) => return :finished(tree, steps)

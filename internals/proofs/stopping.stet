@@ -22,26 +22,31 @@ import ./terms { Term, term_disposal, term_shape }
 import ./unfolds { GrowTable, annotated_unfold }
 import ./whole_trees { RuleTable, TermMachine, apply }
 
-pub fn fold(table: CombineTable, term: Term) -> Int {
+pub fn fold_stops(table: CombineTable, term: Term) -> Int {
   claim same as annotated_fold
 
-  folds.fold(table, term)
+  folds.real_fold(table, term)
 }
 
-pub fn fold_borrowed(table: NodeTable, term: Term) -> Int {
+pub fn fold_borrowed_stops(table: NodeTable, term: Term) -> Int {
   claim same as annotated_fold_borrowed
 
-  borrowed_folds.fold_borrowed(table, term)
+  borrowed_folds.real_fold_borrowed(table, term)
 }
 
-pub fn unfold(table: GrowTable, root: Int, max_nodes: Int) -> Term fails TooManyNodes {
+pub fn unfold_stops(table: GrowTable, root: Int, max_nodes: Int) -> Term fails TooManyNodes {
   claim same as annotated_unfold
 
-  unfolds.unfold(table, root, max_nodes)
+  unfolds.real_unfold(table, root, max_nodes)
 }
 
 // A run is carried over in two halves: first its machine, and then its compiler.
-fn run_machine(table: RuleTable, term: Term, strategy: IntStrategy, budget: Budget) -> TermOutcome {
+fn machine_stops(
+  table: RuleTable,
+  term: Term,
+  strategy: IntStrategy,
+  budget: Budget,
+) -> TermOutcome {
   claim same as exact_run
 
   machine = Machine.new(
@@ -54,8 +59,13 @@ fn run_machine(table: RuleTable, term: Term, strategy: IntStrategy, budget: Budg
   runs.spend(machine, budget, (label, subtree) => apply(table.answers, label, subtree))
 }
 
-pub fn run(table: RuleTable, term: Term, strategy: IntStrategy, budget: Budget) -> TermOutcome {
-  claim same as run_machine
+pub fn run_stops(
+  table: RuleTable,
+  term: Term,
+  strategy: IntStrategy,
+  budget: Budget,
+) -> TermOutcome {
+  claim same as machine_stops
 
   rewrite.run(
     term_shape,
@@ -67,7 +77,7 @@ pub fn run(table: RuleTable, term: Term, strategy: IntStrategy, budget: Budget) 
   )
 }
 
-pub fn normalize(table: RuleTable, term: Term, labels: [Int], budget: Budget) -> TermOutcome {
+pub fn normalize_stops(table: RuleTable, term: Term, labels: [Int], budget: Budget) -> TermOutcome {
   claim same as exact_normalize
 
   rewrite.normalize(
@@ -80,7 +90,7 @@ pub fn normalize(table: RuleTable, term: Term, labels: [Int], budget: Budget) ->
   )
 }
 
-pub fn resume(
+pub fn resume_stops(
   table: RuleTable,
   take paused: TermPaused,
   budget: Budget,
@@ -93,7 +103,7 @@ pub fn resume(
   paused.resume(budget, (label, subtree) => apply(table.answers, label, subtree))
 }
 
-pub fn paused_tree(
+pub fn paused_tree_stops(
   take paused: TermPaused,
   table: RuleTable,
   origin: Term,
@@ -105,7 +115,7 @@ pub fn paused_tree(
   paused.tree()
 }
 
-fn run_scoped_machine(
+fn scoped_machine_stops(
   tables: ScopedTables,
   term: Term,
   strategy: IntStrategy,
@@ -129,14 +139,14 @@ fn run_scoped_machine(
   )
 }
 
-pub fn run_scoped(
+pub fn scoped_run_stops(
   tables: ScopedTables,
   term: Term,
   strategy: IntStrategy,
   budget: Budget,
   start: Int,
 ) -> ScopedTermOutcome {
-  claim same as run_scoped_machine
+  claim same as scoped_machine_stops
 
   rewrite.run_scoped(
     term_shape,
@@ -150,7 +160,7 @@ pub fn run_scoped(
   )
 }
 
-pub fn normalize_scoped(
+pub fn scoped_normalize_stops(
   tables: ScopedTables,
   term: Term,
   labels: [Int],
@@ -171,7 +181,7 @@ pub fn normalize_scoped(
   )
 }
 
-pub fn resume_scoped(
+pub fn scoped_resume_stops(
   tables: ScopedTables,
   take paused: ScopedTermPaused,
   budget: Budget,
@@ -189,7 +199,7 @@ pub fn resume_scoped(
   )
 }
 
-pub fn scoped_paused_tree(
+pub fn scoped_paused_tree_stops(
   take paused: ScopedTermPaused,
   tables: ScopedTables,
   start: Int,
@@ -203,7 +213,7 @@ pub fn scoped_paused_tree(
 }
 
 // A run's claims excuse every panic in `Machine.rewrite`. This shows that it has only the one.
-pub fn make_rewrite(edit machine: TermMachine, take replacement: Term) {
+pub fn step_never_panics(edit machine: TermMachine, take replacement: Term) {
   proved require machine.steps < Int.max_value()
   claim never panics
 

@@ -9,7 +9,7 @@ pub type GrowTable = Map<Int, (Int, List<Int>)>
 
 fn grow(table: GrowTable, seed: Int) -> (Int, List<Int>) { table.get(seed) else (0, []) }
 
-pub fn unfold(table: GrowTable, root: Int, max_nodes: Int) -> Term fails TooManyNodes {
+pub fn real_unfold(table: GrowTable, root: Int, max_nodes: Int) -> Term fails TooManyNodes {
   rewrite.unfold(term_shape, root, max_nodes, seed => grow(table, seed))
 }
 
@@ -30,7 +30,7 @@ spec fn is_too_large(table: GrowTable, seed: Int, max_nodes: Int) -> Bool {
 type GrowCall = Call<Int, Int, Term>
 
 pub fn annotated_unfold(table: GrowTable, root: Int, max_nodes: Int) -> Term fails TooManyNodes {
-  claim same as unfold
+  claim same as real_unfold
   claim terminates
   claim never panics except [add_to_count]
   claim if succeeds { grows_into(table, root, result) }

@@ -59,7 +59,7 @@ spec fn is_same_tree(next: TermMachine, before: TermMachine) -> Bool {
     and next.counting == before.counting
 }
 
-fn first_rewrite(answers: Answers, machine: TermMachine, labels: [Int]) -> Term? {
+fn real_first_rewrite(answers: Answers, machine: TermMachine, labels: [Int]) -> Term? {
   proved require is_well_formed(machine)
 
   machine.first_rewrite(labels, (label, term) => apply(answers, label, term))
@@ -67,7 +67,7 @@ fn first_rewrite(answers: Answers, machine: TermMachine, labels: [Int]) -> Term?
 
 fn annotated_first_rewrite(answers: Answers, machine: TermMachine, labels: [Int]) -> Term? {
   proved require is_well_formed(machine)
-  claim same as first_rewrite
+  claim same as real_first_rewrite
 
   for label in labels {
     replacement = apply(answers, label, machine.focus) else continue
@@ -83,7 +83,7 @@ fn annotated_first_rewrite(answers: Answers, machine: TermMachine, labels: [Int]
   none
 }
 
-pub fn advance(answers: Answers, take machine: TermMachine) -> Progress<Term, Int, Int> {
+pub fn real_advance(answers: Answers, take machine: TermMachine) -> Progress<Term, Int, Int> {
   proved require is_well_formed(machine)
 
   machine.advance((label, term) => apply(answers, label, term))
@@ -92,7 +92,7 @@ pub fn advance(answers: Answers, take machine: TermMachine) -> Progress<Term, In
 // This repeats `Machine.advance`, because that leads to the loop that compares two trees.
 pub fn annotated_advance(answers: Answers, take machine: TermMachine) -> Progress<Term, Int, Int> {
   proved require is_well_formed(machine)
-  claim same as advance
+  claim same as real_advance
   claim match result {
     :moved(next) => is_same_tree(next, machine)
     :found(next, replacement) => {
@@ -171,7 +171,7 @@ pub fn annotated_advance(answers: Answers, take machine: TermMachine) -> Progres
   progress
 }
 
-pub fn into_tree(take machine: TermMachine) -> Term {
+pub fn real_into_tree(take machine: TermMachine) -> Term {
   proved require is_well_formed(machine)
 
   machine.into_tree()
@@ -179,7 +179,7 @@ pub fn into_tree(take machine: TermMachine) -> Term {
 
 pub fn annotated_into_tree(take machine: TermMachine) -> Term {
   proved require is_well_formed(machine)
-  claim same as into_tree
+  claim same as real_into_tree
   claim result == machine_tree(machine)
 
   spec whole = machine_tree(machine)
