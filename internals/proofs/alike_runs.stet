@@ -9,11 +9,11 @@ import ./meanings {
   with_child,
 }
 import ./outcomes { ending_of, meaning }
+import ./rule_tables { Answers, RuleTable, ScopedTables, apply, rules_in }
 import ./scoped_outcomes { unscoped }
-import ./settings { ScopedTables, Setting, rules_in }
+import ./settings { Setting }
 import ./strategies { IntStrategy, size_of }
 import ./terms { Term, node_count }
-import ./whole_trees { Answers, RuleTable, apply }
 
 // Whether every scope has this table's rules, and no child is closed.
 spec fn ignores_scopes(tables: ScopedTables, table: RuleTable) -> Bool {

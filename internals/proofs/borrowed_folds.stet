@@ -1,7 +1,7 @@
 // Proves that a fold of a borrowed tree stops, with the answer of ordinary recursion.
 import rewrite
 import ../recursion { Call }
-import ./terms { Term, add_to_count, fits, passes_left, passes_of_children }
+import ./terms { Term, add_to_count, fits, max_list_size, passes_left, passes_of_children }
 
 // Gives a node's answer, from the whole node and its children's answers.
 pub type NodeTable = Map<(Term, List<Int>), Int>
@@ -69,7 +69,7 @@ spec fn answer_of(table: NodeTable, call: BorrowedCall, running: [Int]) -> Int {
 
   later = call.waiting.reversed().map(child => recursive_fold(table, child))
   answers = call.answers + running + later
-  is_real_list = answers.size <= 1 << 48 and every answer in answers { fits(answer) }
+  is_real_list = answers.size <= max_list_size and every answer in answers { fits(answer) }
   if is_real_list { combine(table, call.head, answers) } else { 0 }
 }
 

@@ -1,9 +1,9 @@
 // Defines what each strategy does, by plain recursion. This is README.md's table of strategies, and
 // it shares no code with the library.
+import ./rule_tables { RuleTable, rewrite_by }
 import ./settings { Setting, child_setting, rules_of }
 import ./strategies { IntStrategy, size_of }
 import ./terms { Term, node_count }
-import ./whole_trees { RuleTable, rewrite_by }
 
 // What stays the same while a strategy runs on one subtree.
 pub spec data Context { setting: Setting, budget: Int }

@@ -3,10 +3,9 @@ import ../machines { Progress }
 import ../programs { finish }
 import ./compilation { is_ordered }
 import ./meanings { first_replacement }
+import ./rule_tables { Answers, RuleTable }
 import ./terms { Term }
-import ./whole_trees {
-  Answers, RuleTable, TermFrame, TermMachine, around, is_well_formed, table_for,
-}
+import ./whole_trees { TermFrame, TermMachine, around, is_well_formed, table_for }
 
 pub type TermProgress = Progress<Term, Int, Int>
 

@@ -4,15 +4,14 @@ import ./meanings {
   Context, State, child_context, each_child, each_part, first_part, interpret, steps_left,
   with_child,
 }
-import ./outcomes {
-  Total, exact_normalize, exact_resume, exact_run, is_outcome_of, is_pause_of, meaning,
-}
-import ./rewrites { TermOutcome, TermPaused }
-import ./scoped_outcomes { ScopedTermOutcome, ScopedTermPaused, is_scoped_pause_of }
-import ./settings { ScopedTables, Setting, child_setting, rules_of }
+import ./outcomes { exact_normalize, exact_resume, exact_run, is_pause_of, meaning }
+import ./rule_tables { RuleTable, ScopedTables, rewrite_by }
+import ./scoped_outcomes { is_scoped_pause_of }
+import ./scoped_wrappers { ScopedTermOutcome, ScopedTermPaused }
+import ./settings { Setting, child_setting, rules_of }
 import ./strategies { IntStrategy, labels_of, size_of }
 import ./terms { Term, fits, node_count }
-import ./whole_trees { RuleTable, rewrite_by }
+import ./wrappers { TermOutcome, TermPaused }
 
 // Whether every label declines every open subtree, in its own setting.
 spec fn is_normal(setting: Setting, labels: [Int], term: Term) -> Bool {
@@ -43,7 +42,7 @@ pub fn normal_after_normalize(
   labels: [Int],
   budget: Budget,
 ) -> TermOutcome {
-  claim same as rewrites.real_normalize
+  claim same as wrappers.real_normalize
   claim if result is :finished(tree, _) { is_normal(:plain(table), labels, tree) }
   claim if result is :exhausted(paused) {
     is_pause_of(:plain(table), term, :innermost(:rules(labels)), paused)
@@ -61,7 +60,7 @@ pub fn normal_after_run(
   budget: Budget,
 ) -> TermOutcome {
   proved require is_normalizing(strategy)
-  claim same as rewrites.real_run
+  claim same as wrappers.real_run
   claim if result is :finished(tree, _) { is_normal(:plain(table), labels_of(strategy), tree) }
   claim if result is :exhausted(paused) { is_pause_of(:plain(table), term, strategy, paused) }
 
@@ -77,7 +76,7 @@ pub fn normal_after_resume(
   strategy: IntStrategy,
 ) -> TermOutcome {
   proved require is_normalizing(strategy), is_pause_of(:plain(table), origin, strategy, paused)
-  claim same as rewrites.real_resume
+  claim same as wrappers.real_resume
   claim if result is :finished(tree, _) { is_normal(:plain(table), labels_of(strategy), tree) }
   claim if result is :exhausted(again) { is_pause_of(:plain(table), origin, strategy, again) }
 
@@ -92,7 +91,7 @@ pub fn normal_after_scoped_normalize(
   budget: Budget,
   start: Int,
 ) -> ScopedTermOutcome {
-  claim same as scoped_outcomes.real_normalize
+  claim same as scoped_wrappers.real_normalize
   claim if result is :finished(tree, _) { is_normal(:scoped(tables, start), labels, tree) }
   claim if result is :exhausted(paused) {
     is_scoped_pause_of(tables, start, term, :innermost(:rules(labels)), paused)
@@ -111,7 +110,7 @@ pub fn normal_after_scoped_run(
   start: Int,
 ) -> ScopedTermOutcome {
   proved require is_normalizing(strategy)
-  claim same as scoped_outcomes.real_run
+  claim same as scoped_wrappers.real_run
   claim if result is :finished(tree, _) {
     is_normal(:scoped(tables, start), labels_of(strategy), tree)
   }
@@ -134,7 +133,7 @@ pub fn normal_after_scoped_resume(
 ) -> ScopedTermOutcome {
   proved require is_normalizing(strategy),
     is_scoped_pause_of(tables, start, origin, strategy, paused)
-  claim same as scoped_outcomes.real_resume
+  claim same as scoped_wrappers.real_resume
   claim if result is :finished(tree, _) {
     is_normal(:scoped(tables, start), labels_of(strategy), tree)
   }

@@ -11,12 +11,14 @@ import ./equality { counting_for }
 import ./meanings { Context, State, interpret }
 import ./moves { is_runnable }
 import ./op_meanings { ops_follow_strategy }
-import ./rewrites { TermOutcome, TermPaused }
+import ./rewrites
+import ./rule_tables { RuleTable }
 import ./settings { Setting, counts_as }
 import ./strategies { IntStrategy }
 import ./terms { Term, add_to_count, term_disposal, term_shape }
-import ./whole_trees { RuleTable, TermMachine, machine_tree }
+import ./whole_trees { TermMachine, is_well_formed, machine_tree }
 import ./work { a_move_is_work_done, work_left }
+import ./wrappers { TermOutcome, TermPaused }
 
 // How the plain interpreter ends, given this budget all at once.
 pub spec fn meaning(setting: Setting, origin: Term, strategy: IntStrategy, budget: Int) -> State {
@@ -92,7 +94,7 @@ pub fn exact_run(
   strategy: IntStrategy,
   budget: Budget,
 ) -> TermOutcome {
-  claim same as rewrites.real_run
+  claim same as wrappers.real_run
   claim terminates
   claim never panics except [Machine.rewrite, add_to_count, "deep values"]
   claim ending_of(result) == meaning(:plain(table), term, strategy, budget)
@@ -108,7 +110,7 @@ pub fn exact_run(
 }
 
 pub fn exact_normalize(table: RuleTable, term: Term, labels: [Int], budget: Budget) -> TermOutcome {
-  claim same as rewrites.real_normalize
+  claim same as wrappers.real_normalize
   claim terminates
   claim never panics except [Machine.rewrite, "deep values"]
   claim ending_of(result) == meaning(:plain(table), term, :innermost(:rules(labels)), budget)
@@ -132,7 +134,7 @@ pub fn exact_resume(
   strategy: IntStrategy,
 ) -> TermOutcome {
   proved require is_pause_of(:plain(table), origin, strategy, paused)
-  claim same as rewrites.real_resume
+  claim same as wrappers.real_resume
   claim terminates
   claim never panics except [Machine.rewrite, "deep values"]
   claim ending_of(result) == meaning(:plain(table), origin, strategy, paused.machine.steps + budget)
@@ -146,6 +148,21 @@ pub fn exact_resume(
   exact_spend(table, machine, budget - 1, origin, strategy)
 }
 
+// The claims here are about a paused run's machine, and these two are what a user sees of it.
+pub fn exact_paused_tree(take paused: TermPaused) -> Term {
+  proved require is_well_formed(paused.machine)
+  claim same as wrappers.real_paused_tree
+  claim terminates
+  claim never panics
+  claim result == machine_tree(paused.machine)
+
+  whole_trees.annotated_into_tree(take paused.machine)
+}
+
+pub proof fn paused_steps_are_the_machines(paused: TermPaused) {
+  claim paused.steps() == paused.machine.steps
+}
+
 // Runs with the first budget, and resumes with each of the later ones for as long as it's needed.
 pub fn real_run_in_slices(
   table: RuleTable,
@@ -154,9 +171,9 @@ pub fn real_run_in_slices(
   first: Budget,
   later: [Budget],
 ) -> TermOutcome {
-  var outcome = rewrites.real_run(table, term, strategy, first)
+  var outcome = wrappers.real_run(table, term, strategy, first)
   for budget in later {
-    if outcome is :exhausted(paused) { outcome = rewrites.real_resume(table, paused, budget) }
+    if outcome is :exhausted(paused) { outcome = wrappers.real_resume(table, paused, budget) }
   }
 
   outcome
@@ -226,7 +243,7 @@ fn exact_spend(
   strategy: IntStrategy,
 ) -> TermOutcome {
   proved require is_on_course(:plain(table), origin, strategy, start)
-  claim same as rewrites.real_spend
+  claim same as wrappers.real_spend
   claim ending_of(result) == meaning(:plain(table), origin, strategy, start.steps + budget)
   claim is_outcome_of(:plain(table), origin, strategy, result)
     and rewrites.keeps_to(result, start.steps + budget)

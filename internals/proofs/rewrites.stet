@@ -1,21 +1,17 @@
 // Proves that every run, by any strategy, keeps to its budget and makes only legitimate rewrites.
 // A rewrite is legitimate if it's what `apply` gives for a label that the strategy names.
-import rewrite { Budget, Outcome }
+import rewrite { Budget }
 import ../machines { Machine }
 import ../programs
 import ../runs { Paused }
 import ./compilation { annotated_compile, uses_labels_of }
 import ./equality { counting_for }
+import ./rule_tables { RuleTable, rewrite_by }
 import ./settings { Setting, child_setting, counts_as, rules_of, setting_at }
 import ./strategies { IntStrategy, labels_of }
-import ./terms { Term, term_disposal, term_shape }
-import ./whole_trees {
-  RuleTable, TermFrame, TermMachine, apply, around, is_well_formed, machine_tree, rewrite_by,
-  whole_tree,
-}
-
-pub type TermOutcome = Outcome<Term, Int, Int>
-pub type TermPaused = Paused<Term, Int, Int>
+import ./terms { Term, max_list_size, term_disposal, term_shape }
+import ./whole_trees { TermFrame, TermMachine, around, is_well_formed, machine_tree, whole_tree }
+import ./wrappers { TermOutcome, TermPaused }
 
 // Whether one of the labels that this strategy names would replace `term` with `replacement`.
 pub spec fn some_rule_gives(
@@ -131,29 +127,13 @@ pub spec fn keeps_to(outcome: TermOutcome, limit: Int) -> Bool {
   }
 }
 
-pub fn real_run(
-  table: RuleTable,
-  term: Term,
-  strategy: IntStrategy,
-  budget: Budget,
-) -> TermOutcome {
-  rewrite.run(
-    term_shape,
-    term,
-    strategy,
-    budget,
-    (label, subtree) => apply(table.answers, label, subtree),
-    counting_for(table.is_changes_only),
-  )
-}
-
 pub fn legitimate_run(
   table: RuleTable,
   term: Term,
   strategy: IntStrategy,
   budget: Budget,
 ) -> TermOutcome {
-  claim same as real_run
+  claim same as wrappers.real_run
   claim is_legitimate(:plain(table), strategy, term, result)
   claim keeps_to(result, budget)
 
@@ -173,17 +153,6 @@ pub fn legitimate_run(
   )
 }
 
-pub fn real_normalize(table: RuleTable, term: Term, labels: [Int], budget: Budget) -> TermOutcome {
-  rewrite.normalize(
-    term_shape,
-    term,
-    labels,
-    budget,
-    (label, subtree) => apply(table.answers, label, subtree),
-    counting_for(table.is_changes_only),
-  )
-}
-
 // Normalising is a run like any other, so what's proved of those holds of it too.
 pub fn legitimate_normalize(
   table: RuleTable,
@@ -191,7 +160,7 @@ pub fn legitimate_normalize(
   labels: [Int],
   budget: Budget,
 ) -> TermOutcome {
-  claim same as real_normalize
+  claim same as wrappers.real_normalize
   claim is_legitimate(:plain(table), :innermost(:rules(labels)), term, result)
     and keeps_to(result, budget)
 
@@ -212,10 +181,6 @@ pub fn legitimate_normalize(
   )
 }
 
-pub fn real_resume(table: RuleTable, take paused: TermPaused, budget: Budget) -> TermOutcome {
-  paused.resume(budget, (label, subtree) => apply(table.answers, label, subtree))
-}
-
 pub fn legitimate_resume(
   table: RuleTable,
   take paused: TermPaused,
@@ -224,7 +189,7 @@ pub fn legitimate_resume(
   strategy: IntStrategy,
 ) -> TermOutcome {
   proved require is_legitimate_pause(:plain(table), strategy, origin, paused)
-  claim same as real_resume
+  claim same as wrappers.real_resume
   claim is_legitimate(:plain(table), strategy, origin, result)
   claim keeps_to(result, paused.machine.steps + budget)
 
@@ -235,27 +200,6 @@ pub fn legitimate_resume(
   legitimate_spend(table, machine, budget - 1, origin, strategy)
 }
 
-pub fn real_paused_tree(take paused: TermPaused) -> Term { paused.tree() }
-
-// The claims here are about a paused run's machine, and these two are what a user sees of it.
-pub fn annotated_paused_tree(take paused: TermPaused) -> Term {
-  proved require is_well_formed(paused.machine)
-  claim same as real_paused_tree
-  claim terminates
-  claim never panics
-  claim result == machine_tree(paused.machine)
-
-  whole_trees.annotated_into_tree(take paused.machine)
-}
-
-pub proof fn paused_steps_are_the_machines(paused: TermPaused) {
-  claim paused.steps() == paused.machine.steps
-}
-
-pub fn real_spend(table: RuleTable, take start: TermMachine, budget: Budget) -> TermOutcome {
-  runs.spend(start, budget, (label, subtree) => apply(table.answers, label, subtree))
-}
-
 pub fn legitimate_spend(
   table: RuleTable,
   take start: TermMachine,
@@ -264,7 +208,7 @@ pub fn legitimate_spend(
   strategy: IntStrategy,
 ) -> TermOutcome {
   proved require is_on_the_way(:plain(table), strategy, origin, start)
-  claim same as real_spend
+  claim same as wrappers.real_spend
   claim is_legitimate(:plain(table), strategy, origin, result)
   claim keeps_to(result, start.steps + budget)
 
@@ -345,7 +289,7 @@ proof fn rewrite_below_frames(
 ) {
   require is_one_rewrite(setting_at(setting, frames), strategy, before, after)
   require every frame in frames {
-    if frame is :parent(parent) { parent.visited.size + parent.waiting.size < 1 << 48 }
+    if frame is :parent(parent) { parent.visited.size + parent.waiting.size < max_list_size }
   }
 
   claim is_one_rewrite(setting, strategy, whole_tree(frames, before), whole_tree(frames, after))

@@ -4,15 +4,11 @@ import ../machines { Machine }
 import ../programs { finish }
 import ../scopes { Scopes }
 import ./moves { TermProgress, is_progress, is_runnable, outer_frames }
-import ./settings { ScopedTables, Setting, counts_as, place_of, rules_in, rules_of, setting_at }
-import ./terms { Term }
-import ./whole_trees { TermFrame, TermMachine, apply }
+import ./rule_tables { ScopedTables, apply_scoped, place_of, rules_in }
+import ./settings { Setting, counts_as, rules_of, setting_at }
+import ./whole_trees { TermFrame, TermMachine }
 
 pub type IntScopes = Scopes<Int>
-
-pub fn apply_scoped(tables: ScopedTables, label: Int, term: Term, scope: Int) -> Term? {
-  apply(rules_in(tables, scope), label, term)
-}
 
 // The scopes of the open places below the root, on the way to the focus.
 spec fn scopes_below(root: Setting, frames: [TermFrame]) -> [Int] {

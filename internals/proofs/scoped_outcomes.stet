@@ -1,5 +1,5 @@
 // Proves that a scoped run ends exactly as its strategy means it to, however often it's paused.
-import rewrite { Budget, ScopedOutcome }
+import rewrite { Budget }
 import ../machines { Machine }
 import ../programs { finish }
 import ../runs { Paused }
@@ -7,22 +7,20 @@ import ../scoped_runs { ScopedPaused }
 import ../scopes { Scopes }
 import ./compilation { annotated_compile }
 import ./destinations { keeps_destination, progress_keeps_destination }
-import ./equality { counting_for }
 import ./meanings { Context }
 import ./moves { TermProgress, is_runnable }
 import ./outcomes {
   Total, ending_of, is_on_course, is_outcome_of, is_pause_of, meaning, new_machine, pause_ending,
 }
-import ./rewrites { TermOutcome, keeps_to }
-import ./scoped_moves { IntScopes, exact_advance, apply_scoped, follows, is_scoped_progress }
-import ./settings { ScopedTables, Setting, place_of, setting_at }
+import ./rule_tables { ScopedTables }
+import ./scoped_moves { IntScopes, exact_advance, follows, is_scoped_progress }
+import ./scoped_wrappers { ScopedTermOutcome, ScopedTermPaused }
+import ./settings { Setting, setting_at }
 import ./strategies { IntStrategy }
-import ./terms { Term, add_to_count, term_shape }
+import ./terms { Term, add_to_count }
 import ./whole_trees { TermMachine, is_well_formed, machine_tree }
 import ./work { a_move_is_work_done, work_left }
-
-pub type ScopedTermOutcome = ScopedOutcome<Term, Int, Int, Int>
-pub type ScopedTermPaused = ScopedPaused<Term, Int, Int, Int>
+import ./wrappers { TermOutcome }
 
 // The same outcome without its scopes, so that claims can use the words that plain runs' do.
 pub spec fn unscoped(outcome: ScopedTermOutcome) -> TermOutcome {
@@ -59,25 +57,6 @@ pub spec fn is_scoped_pause_of(
     and has_scopes(tables, start, paused)
 }
 
-pub fn real_run(
-  tables: ScopedTables,
-  term: Term,
-  strategy: IntStrategy,
-  budget: Budget,
-  start: Int,
-) -> ScopedTermOutcome {
-  rewrite.run_scoped(
-    term_shape,
-    term,
-    strategy,
-    budget,
-    start,
-    (scope, head, left) => place_of(tables, scope, head, left),
-    (label, subtree, scope) => apply_scoped(tables, label, subtree, scope),
-    counting_for(tables.is_changes_only),
-  )
-}
-
 // The panics that are allowed here and below are those that outcomes.stet allows a plain run.
 pub fn exact_run(
   tables: ScopedTables,
@@ -86,7 +65,7 @@ pub fn exact_run(
   budget: Budget,
   start: Int,
 ) -> ScopedTermOutcome {
-  claim same as real_run
+  claim same as scoped_wrappers.real_run
   claim terminates
   claim never panics except [Machine.rewrite, add_to_count, "deep values"]
   claim ending_of(unscoped(result)) == meaning(:scoped(tables, start), term, strategy, budget)
@@ -96,25 +75,6 @@ pub fn exact_run(
   exact_spend(tables, machine, Scopes { root: start }, budget, term, strategy)
 }
 
-pub fn real_normalize(
-  tables: ScopedTables,
-  term: Term,
-  labels: [Int],
-  budget: Budget,
-  start: Int,
-) -> ScopedTermOutcome {
-  rewrite.normalize_scoped(
-    term_shape,
-    term,
-    labels,
-    budget,
-    start,
-    (scope, head, left) => place_of(tables, scope, head, left),
-    (label, subtree, scope) => apply_scoped(tables, label, subtree, scope),
-    counting_for(tables.is_changes_only),
-  )
-}
-
 pub fn exact_normalize(
   tables: ScopedTables,
   term: Term,
@@ -122,7 +82,7 @@ pub fn exact_normalize(
   budget: Budget,
   start: Int,
 ) -> ScopedTermOutcome {
-  claim same as real_normalize
+  claim same as scoped_wrappers.real_normalize
   claim terminates
   claim never panics except [Machine.rewrite, "deep values"]
   claim ending_of(unscoped(result))
@@ -132,18 +92,6 @@ pub fn exact_normalize(
   strategy = IntStrategy.innermost(:rules(labels))
   machine = new_machine(:scoped(tables, start), term, programs.normalizer(labels), strategy)
   exact_spend(tables, machine, Scopes { root: start }, budget, term, strategy)
-}
-
-pub fn real_resume(
-  tables: ScopedTables,
-  take paused: ScopedTermPaused,
-  budget: Budget,
-) -> ScopedTermOutcome {
-  paused.resume(
-    budget,
-    (scope, head, left) => place_of(tables, scope, head, left),
-    (label, subtree, scope) => apply_scoped(tables, label, subtree, scope),
-  )
 }
 
 // A run that's resumed ends as one run with all of its budgets would, and can be resumed again.
@@ -156,7 +104,7 @@ pub fn exact_resume(
   strategy: IntStrategy,
 ) -> ScopedTermOutcome {
   proved require is_scoped_pause_of(tables, start, origin, strategy, paused)
-  claim same as real_resume
+  claim same as scoped_wrappers.real_resume
   claim terminates
   claim never panics except [Machine.rewrite, "deep values"]
   claim ending_of(unscoped(result))
@@ -171,36 +119,19 @@ pub fn exact_resume(
   exact_spend(tables, machine, take paused.scopes, budget - 1, origin, strategy)
 }
 
-pub fn real_paused_tree(take paused: ScopedTermPaused) -> Term { paused.tree() }
-
 // The claims here are about a pause's machine, and these two are what a user sees of it.
-pub fn annotated_paused_tree(take paused: ScopedTermPaused) -> Term {
+pub fn exact_paused_tree(take paused: ScopedTermPaused) -> Term {
   proved require is_well_formed(paused.run.machine)
-  claim same as real_paused_tree
+  claim same as scoped_wrappers.real_paused_tree
   claim terminates
   claim never panics
   claim result == machine_tree(paused.run.machine)
 
-  rewrites.annotated_paused_tree(take paused.run)
+  outcomes.exact_paused_tree(take paused.run)
 }
 
 pub proof fn paused_steps_are_the_machines(paused: ScopedTermPaused) {
   claim paused.steps() == paused.run.machine.steps
-}
-
-pub fn real_spend(
-  tables: ScopedTables,
-  take start: TermMachine,
-  take scopes: IntScopes,
-  budget: Budget,
-) -> ScopedTermOutcome {
-  scoped_runs.spend(
-    start,
-    scopes,
-    budget,
-    (scope, head, left) => place_of(tables, scope, head, left),
-    (label, subtree, scope) => apply_scoped(tables, label, subtree, scope),
-  )
 }
 
 fn exact_spend(
@@ -216,7 +147,7 @@ fn exact_spend(
 
   proved require is_on_course(:scoped(tables, scopes.root), origin, strategy, start),
     follows(tables, scopes, start)
-  claim same as real_spend
+  claim same as scoped_wrappers.real_spend
   claim ending_of(unscoped(result)) == meaning(root, origin, strategy, start.steps + budget)
   claim is_scoped_outcome_of(tables, first, origin, strategy, result)
 

@@ -10,12 +10,13 @@ import ./compilation { annotated_compile }
 import ./equality { counting_for }
 import ./moves { TermProgress, is_runnable }
 import ./rewrites {
-  is_legitimate, is_legitimate_pause, is_on_the_way, keeps_to, legitimate_step, reached_at_once,
-  some_rule_gives,
+  is_legitimate, is_on_the_way, keeps_to, legitimate_step, reached_at_once, some_rule_gives,
 }
+import ./rule_tables { ScopedTables }
 import ./scoped_moves { IntScopes, exact_advance, follows, is_scoped_progress }
-import ./scoped_outcomes { ScopedTermOutcome, ScopedTermPaused, has_scopes, unscoped }
-import ./settings { ScopedTables, Setting, setting_at }
+import ./scoped_outcomes { has_scopes, unscoped }
+import ./scoped_wrappers { ScopedTermOutcome, ScopedTermPaused }
+import ./settings { Setting, setting_at }
 import ./strategies { IntStrategy }
 import ./terms { Term, term_disposal, term_shape }
 import ./whole_trees { TermMachine, machine_tree }
@@ -40,7 +41,7 @@ pub fn legitimate_run(
   budget: Budget,
   start: Int,
 ) -> ScopedTermOutcome {
-  claim same as scoped_outcomes.real_run
+  claim same as scoped_wrappers.real_run
   claim is_legitimate_in(tables, start, strategy, term, result)
   claim keeps_to(unscoped(result), budget)
 
@@ -62,7 +63,7 @@ pub fn legitimate_normalize(
   budget: Budget,
   start: Int,
 ) -> ScopedTermOutcome {
-  claim same as scoped_outcomes.real_normalize
+  claim same as scoped_wrappers.real_normalize
   claim is_legitimate_in(tables, start, :innermost(:rules(labels)), term, result)
   claim keeps_to(unscoped(result), budget)
 
@@ -87,7 +88,7 @@ pub fn legitimate_resume(
   strategy: IntStrategy,
 ) -> ScopedTermOutcome {
   proved require is_legitimate_in(tables, start, strategy, origin, :exhausted(paused))
-  claim same as scoped_outcomes.real_resume
+  claim same as scoped_wrappers.real_resume
   claim is_legitimate_in(tables, start, strategy, origin, result)
   claim keeps_to(unscoped(result), paused.run.machine.steps + budget)
 
@@ -114,7 +115,7 @@ fn legitimate_spend(
 ) -> ScopedTermOutcome {
   proved require is_on_the_way(:scoped(tables, scopes.root), strategy, origin, start)
   proved require is_runnable(start), follows(tables, scopes, start)
-  claim same as scoped_outcomes.real_spend
+  claim same as scoped_wrappers.real_spend
   claim is_legitimate_in(tables, (old scopes).root, strategy, origin, result)
   claim keeps_to(unscoped(result), start.steps + budget)
 

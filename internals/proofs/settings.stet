@@ -1,27 +1,9 @@
 // Defines what holds at each place in a tree: which rules apply there, and whether it's closed.
 // Plain and scoped runs share their other proofs, and differ only in the root's setting.
-import rewrite { Place }
 import ./equality { counting_for }
+import ./rule_tables { Answers, RuleTable, ScopedTables, rules_in }
 import ./terms { Term }
-import ./whole_trees { Answers, RuleTable, TermFrame, TermMachine }
-
-// Stands in for a scope function and for scoped rules. A scope is an Int.
-pub data ScopedTables {
-  // By the parent's scope, and the parent with only the children that are to the left. A child
-  // that isn't here has its parent's scope.
-  places: Map<(Int, Term), Place<Int>>,
-  rules: Map<Int, Answers>,  // By scope.
-  other_rules: Answers,      // For each scope that isn't in `rules`.
-  is_changes_only: Bool,
-}
-
-pub fn place_of(tables: ScopedTables, scope: Int, head: Int, left: [Term]) -> Place<Int> {
-  tables.places.get((scope, Term { symbol: head, children: left })) else :open(scope)
-}
-
-pub fn rules_in(tables: ScopedTables, scope: Int) -> read Answers {
-  tables.rules.get(scope) else tables.other_rules
-}
+import ./whole_trees { TermFrame, TermMachine }
 
 pub type Setting = plain(RuleTable) | scoped(ScopedTables, Int) | closed
 

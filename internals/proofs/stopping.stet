@@ -12,15 +12,15 @@ import ./borrowed_folds { NodeTable, annotated_fold_borrowed }
 import ./compilation { annotated_compile }
 import ./equality { counting_for }
 import ./folds { CombineTable, annotated_fold }
-import ./outcomes { exact_normalize, exact_resume, exact_run, is_pause_of }
-import ./rewrites { TermOutcome, TermPaused, annotated_paused_tree }
-import ./scoped_moves { apply_scoped }
-import ./scoped_outcomes { ScopedTermOutcome, ScopedTermPaused, is_scoped_pause_of }
-import ./settings { ScopedTables, place_of }
+import ./outcomes { exact_normalize, exact_paused_tree, exact_resume, exact_run, is_pause_of }
+import ./rule_tables { RuleTable, ScopedTables, apply, apply_scoped, place_of }
+import ./scoped_outcomes { is_scoped_pause_of }
+import ./scoped_wrappers { ScopedTermOutcome, ScopedTermPaused }
 import ./strategies { IntStrategy }
 import ./terms { Term, term_disposal, term_shape }
 import ./unfolds { GrowTable, annotated_unfold }
-import ./whole_trees { RuleTable, TermMachine, apply }
+import ./whole_trees { TermMachine }
+import ./wrappers { TermOutcome, TermPaused }
 
 pub fn fold_stops(table: CombineTable, term: Term) -> Int {
   claim same as annotated_fold
@@ -110,7 +110,7 @@ pub fn paused_tree_stops(
   strategy: IntStrategy,
 ) -> Term {
   proved require is_pause_of(:plain(table), origin, strategy, paused)
-  claim same as annotated_paused_tree
+  claim same as exact_paused_tree
 
   paused.tree()
 }
@@ -207,7 +207,7 @@ pub fn scoped_paused_tree_stops(
   strategy: IntStrategy,
 ) -> Term {
   proved require is_scoped_pause_of(tables, start, origin, strategy, paused)
-  claim same as scoped_outcomes.annotated_paused_tree
+  claim same as scoped_outcomes.exact_paused_tree
 
   paused.tree()
 }

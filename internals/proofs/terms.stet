@@ -42,6 +42,9 @@ pub proof fn passes_of_children(term: Term, waiting: [Term]) {
 // A proof's numbers have no limit, and this says that one is an Int that code could hold.
 pub spec fn fits(number: Int) -> Bool { Int.min_value() <= number <= Int.max_value() }
 
+// The most items that a real List can hold. A proof's lists have no limit either.
+pub const max_list_size = 1 << 48
+
 // Adds to a count of seeds, which overflows at 2^63. The claims excuse this function, and not the
 // loop that counts, since that would also excuse a `require` in any function that the loop calls.
 pub fn add_to_count(count: Int, more: Int) -> Int { count + more }

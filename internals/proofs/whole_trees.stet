@@ -2,24 +2,11 @@
 import ../machines { Frame, Machine, Parent, Progress }
 import ../programs
 import ./equality { annotated_is_change, counting_for, is_counting }
-import ./terms { Term, term_shape }
+import ./rule_tables { Answers, RuleTable, apply, rewrite_by }
+import ./terms { Term, max_list_size, term_shape }
 
 pub type TermMachine = Machine<Term, Int, Int>
 pub type TermFrame = Frame<Term, Int>
-
-// Gives the replacement for a label and a subtree. A rule declines whatever isn't here.
-pub type Answers = Map<(Int, Term), Term>
-
-pub fn apply(answers: Answers, label: Int, term: Term) -> Term? { answers.get((label, term)) }
-
-// A run's rules, and whether it was asked to count only changes.
-pub data RuleTable { answers: Answers, is_changes_only: Bool }
-
-// The rewrite that a rule makes, if it applies.
-pub spec fn rewrite_by(table: RuleTable, label: Int, term: Term) -> Term? {
-  answer = apply(table.answers, label, term)
-  if table.is_changes_only and answer == some(term) { none } else { answer }
-}
 
 // The table that a machine follows, when its rules give these answers.
 pub spec fn table_for(machine: TermMachine, answers: Answers) -> RuleTable {
@@ -36,7 +23,7 @@ pub spec fn whole_tree(frames: [TermFrame], focus: Term) -> Term {
 
 pub spec fn around(parent: Parent<Term, Int>, child: Term) -> Term {
   children = children_of(parent, child)
-  is_real_list = children.size <= 1 << 48
+  is_real_list = children.size <= max_list_size
   if is_real_list { Term { symbol: parent.head, children } } else { child }
 }
 
@@ -47,7 +34,7 @@ pub spec fn children_of(parent: Parent<Term, Int>, child: Term) -> [Term] {
 // A machine only ever splits real nodes, whose children fit in a list.
 pub spec fn is_well_formed(machine: TermMachine) -> Bool {
   machine.shape == term_shape and is_counting(machine.counting) and every frame in machine.frames {
-    if frame is :parent(parent) { parent.visited.size + parent.waiting.size < 1 << 48 }
+    if frame is :parent(parent) { parent.visited.size + parent.waiting.size < max_list_size }
   }
 }
 
