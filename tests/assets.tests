@@ -1,9 +1,10 @@
 // Makes every kind of call on generated trees whose nodes each own an asset, and fails it at any
 // point. It has to answer as it does for a Term, and leave held just the assets that it returns.
 // These trees are shallow, so that holds whether or not the call is told that they have cleanups.
-import rewrite { Children, Place, Shape, Strategy, TooManyNodes }
+import rewrite { Children, Place, Shape, Strategy }
 import ./rules { Ending, Rule, SmallBudget, ending_of }
 import ./scoping { Clauses, ScopedRule, apply_scoped, place_by, scoped_ending }
+import ./slices { Slice }
 import ./terms { Symbol, Term, term_shape }
 
 port Assets {
@@ -113,8 +114,6 @@ fn apply(edit calls: Int?, rule: Rule, node: Node) -> Node? {
   use_call(edit calls)
   node_of(try rules.apply(rule, term_of(node)))
 }
-
-type Slice = Int where 0 <= it <= 4
 
 fn run(
   term: Term,

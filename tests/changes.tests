@@ -1,7 +1,7 @@
 // Plain runs that count only changes. `:rename(x, x)` and `:absorb(x, x)` change nothing.
 import rewrite { Budget, Strategy }
-import ./model { Model }
-import ./rules { Rule, SmallBudget, apply, ending_of }
+import ./rules { Rule, Rules, SmallBudget, apply, ending_of }
+import ./slices { Slice, Slices, expect_run_matches_model }
 import ./terms { Symbol, Term, chain, count_of, great_depth, parse, term_shape }
 
 const keep_a: Strategy<Rule> = :rule(:rename(:a, :a))
@@ -33,38 +33,17 @@ test "a run that counts every replacement takes a step for an equal one" {
   expect ending_of(outcome).summary() == "finished at a after 1"
 }
 
-type Slice = Int where 0 <= it <= 4
-type Slices = List<Slice> where it.size <= 8
-
 test "a run in slices asks and ends as the interpreter does" (
   term: Term,
   strategy: Strategy<Rule>,
   first: Slice,
   later: Slices,
 ) {
-  var asked = List<(Rule, Term)>()
-  var outcome = rewrite.run(term_shape, term, strategy, first, (rule, subtree) => {
-    asked.push((rule, subtree))
-    apply(rule, subtree)
-  }, rewrite.changes_only())
-
-  for slice in later {
-    :exhausted(paused) = outcome else break
-    outcome = paused.resume(slice, (rule, subtree) => {
-      asked.push((rule, subtree))
-      apply(rule, subtree)
-    })
-  }
-
-  var model = Model.new(first + later.sum(slice => Int(slice)), is_changes_only: true)
-  expect ending_of(outcome) == model.ending(term, strategy)
-  expect asked == model.asked
+  expect_run_matches_model(term, strategy, first, later, is_changes_only: true)
 }
 
 // Returns the subtree itself where the rule would decline, as a tidying rule does.
 fn never_decline(rule: Rule, term: Term) -> Term? { apply(rule, term) else term }
-
-type Rules = List<Rule> where it.size <= 12
 
 test "each step of a normalisation changes the tree" (term: Term, labels: Rules) {
   var before = copy term

@@ -1,8 +1,6 @@
 import rewrite
-import ./rules { Ending, Rule, SmallBudget, apply, ending_of }
+import ./rules { Ending, Rule, Rules, SmallBudget, apply, ending_of }
 import ./terms { Term, parse, term_shape }
-
-type Rules = List<Rule> where it.size <= 12
 
 fn normalized(term: Term, labels: [Rule], budget: Int) -> Ending {
   ending_of(rewrite.normalize(term_shape, term, labels, budget, apply))

@@ -1,33 +1,14 @@
 import rewrite { Paused, Strategy }
-import ./model { Model }
 import ./rules { Rule, apply, ending_of }
+import ./slices { Slices, expect_run_matches_model }
 import ./terms { Symbol, Term, chain, count_of, great_depth, parse, show, term_shape }
-
-type Slice = Int where 0 <= it <= 4
-type Slices = List<Slice> where it.size <= 8
 
 test "a run in slices asks and ends as one run with the whole budget does" (
   term: Term,
   strategy: Strategy<Rule>,
   slices: Slices,
 ) {
-  var asked = List<(Rule, Term)>()
-  var outcome = rewrite.run(term_shape, term, strategy, 0, (rule, subtree) => {
-    asked.push((rule, subtree))
-    apply(rule, subtree)
-  })
-
-  for slice in slices {
-    :exhausted(paused) = outcome else break
-    outcome = paused.resume(slice, (rule, subtree) => {
-      asked.push((rule, subtree))
-      apply(rule, subtree)
-    })
-  }
-
-  var model = Model.new(slices.sum(slice => Int(slice)))
-  expect ending_of(outcome) == model.ending(term, strategy)
-  expect asked == model.asked
+  expect_run_matches_model(term, strategy, first: 0, later: slices)
 }
 
 test "looking at a paused run's tree doesn't disturb it" {

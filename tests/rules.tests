@@ -10,6 +10,8 @@ pub type Rule =
   | drop_last(Symbol)
   | absorb(Symbol, Symbol)  // Takes the second symbol, if a child has it.
 
+pub type Rules = List<Rule> where it.size <= 12
+
 pub fn apply(rule: Rule, term: Term) -> Term? {
   Term { symbol, children } = term
   match rule {

@@ -1,7 +1,7 @@
 import json
 import rewrite { Strategy }
-import ./model { Model }
 import ./rules { Rule, SmallBudget, apply, ending_of, summary }
+import ./slices { expect_run_matches_model }
 import ./terms { Term, great_depth, parse, term_shape }
 
 const a_to_b: Strategy<Rule> = :rule(:rename(:a, :b))
@@ -60,14 +60,7 @@ test "a run asks the rules what a plain interpreter does, and ends as it does" (
   strategy: Strategy<Rule>,
   budget: SmallBudget,
 ) {
-  var model = Model.new(budget), asked = List<(Rule, Term)>()
-  outcome = rewrite.run(term_shape, term, strategy, budget, (rule, subtree) => {
-    asked.push((rule, subtree))
-    apply(rule, subtree)
-  })
-
-  expect ending_of(outcome) == model.ending(term, strategy)
-  expect asked == model.asked
+  expect_run_matches_model(term, strategy, first: budget, later: [])
 }
 
 test "a very deep strategy is run" {

@@ -2,13 +2,11 @@
 import rewrite { Strategy }
 import ./rules { SmallBudget }
 import ./scoped_model { CallList, Calls, ScopedModel, recorded_apply, recorded_place }
-import ./scoping { Clauses, ScopedRule, scoped_ending }
+import ./scoping { Clauses, ScopedRule, ScopedRules, scoped_ending }
+import ./slices { Slice, Slices, expect_scoped_run_matches_model }
 import ./terms { Symbol, Term, term_shape }
 
 with Calls = CallList()
-
-type Slice = Int where 0 <= it <= 4
-type Slices = List<Slice> where it.size <= 8
 
 test "a scoped run in slices calls and ends as the interpreter does" (
   term: Term,
@@ -18,37 +16,20 @@ test "a scoped run in slices calls and ends as the interpreter does" (
   first: Slice,
   later: Slices,
 ) {
-  var outcome = rewrite.run_scoped(
-    term_shape,
+  expect_scoped_run_matches_model(
     term,
     strategy,
-    first,
     start,
-    (scope, head, left) => recorded_place(clauses, scope, head, left),
-    recorded_apply,
-    rewrite.changes_only(),
+    clauses,
+    first,
+    later,
+    is_changes_only: true,
   )
-
-  for slice in later {
-    :exhausted(paused) = outcome else break
-    outcome = paused.resume(
-      slice,
-      (scope, head, left) => recorded_place(clauses, scope, head, left),
-      recorded_apply,
-    )
-  }
-
-  budget = first + later.sum(slice => Int(slice))
-  var model = ScopedModel(term, start, clauses, budget, is_changes_only: true)
-  expect scoped_ending(outcome) == model.ending(strategy)
-  expect Calls.made == model.calls
 }
-
-type Labels = List<ScopedRule> where it.size <= 6
 
 test "so does a scoped normalisation, even by rules that never decline" (
   term: Term,
-  labels: Labels,
+  labels: ScopedRules,
   start: Symbol,
   clauses: Clauses,
   budget: SmallBudget,

@@ -1,12 +1,10 @@
 import rewrite { Strategy }
 import ./rules { SmallBudget }
 import ./scoped_model { CallList, Calls, ScopedModel, recorded_apply, recorded_place }
-import ./scoping { Clause, Clauses, ScopedRule, apply_scoped, place_by, scoped_ending }
+import ./scoping { Clause, Clauses, ScopedRule, ScopedRules, apply_scoped, place_by, scoped_ending }
 import ./terms { Symbol, Term, term_shape }
 
 with Calls = CallList()
-
-type Labels = List<ScopedRule> where it.size <= 6
 
 // Whether every label declines every open subtree, in its scope.
 fn is_normal(term: Term, scope: Symbol, clauses: [Clause], labels: [ScopedRule]) -> Bool {
@@ -20,7 +18,7 @@ fn is_normal(term: Term, scope: Symbol, clauses: [Clause], labels: [ScopedRule])
 
 test "a scoped normalisation is an innermost run, with the same calls" (
   term: Term,
-  labels: Labels,
+  labels: ScopedRules,
   start: Symbol,
   clauses: Clauses,
   budget: SmallBudget,
@@ -42,7 +40,7 @@ test "a scoped normalisation is an innermost run, with the same calls" (
 
 test "innermost and repeated traversals finish exactly when no rule applies in an open place" (
   term: Term,
-  labels: Labels,
+  labels: ScopedRules,
   start: Symbol,
   clauses: Clauses,
   budget: SmallBudget,

@@ -1,12 +1,7 @@
 import rewrite { Strategy }
-import ./scoped_model { CallList, Calls, ScopedModel, recorded_apply, recorded_place }
 import ./scoping { Clauses, ScopedRule, apply_scoped, scoped_ending }
+import ./slices { Slices, expect_scoped_run_matches_model }
 import ./terms { Symbol, Term, parse, term_shape }
-
-with Calls = CallList()
-
-type Slice = Int where 0 <= it <= 4
-type Slices = List<Slice> where it.size <= 8
 
 test "a scoped run in slices calls and ends as one run with the whole budget does" (
   term: Term,
@@ -15,28 +10,7 @@ test "a scoped run in slices calls and ends as one run with the whole budget doe
   clauses: Clauses,
   slices: Slices,
 ) {
-  var outcome = rewrite.run_scoped(
-    term_shape,
-    term,
-    strategy,
-    0,
-    start,
-    (scope, head, left) => recorded_place(clauses, scope, head, left),
-    recorded_apply,
-  )
-
-  for slice in slices {
-    :exhausted(paused) = outcome else break
-    outcome = paused.resume(
-      slice,
-      (scope, head, left) => recorded_place(clauses, scope, head, left),
-      recorded_apply,
-    )
-  }
-
-  var model = ScopedModel(term, start, clauses, slices.sum(slice => Int(slice)))
-  expect scoped_ending(outcome) == model.ending(strategy)
-  expect Calls.made == model.calls
+  expect_scoped_run_matches_model(term, strategy, start, clauses, first: 0, later: slices)
 }
 
 test "resuming with another scope function keeps the scopes on the way to the pause" {

@@ -1,10 +1,8 @@
 import rewrite { Strategy }
 import ./rules { Rule, SmallBudget, apply, ending_of }
-import ./scoped_model { CallList, Calls, ScopedModel, recorded_apply, recorded_place }
 import ./scoping { Clauses, ScopedRule, scoped_ending, scoped_summary }
+import ./slices { expect_scoped_run_matches_model }
 import ./terms { Symbol, Term, term_shape }
-
-with Calls = CallList()
 
 const a_to_b: Strategy<ScopedRule> = :rule(:anywhere(:rename(:a, :b)))
 const to_scope: Strategy<ScopedRule> = :rule(:to_scope)
@@ -79,17 +77,5 @@ test "a scoped run makes the calls that a plain interpreter does, and ends as it
   clauses: Clauses,
   budget: SmallBudget,
 ) {
-  var model = ScopedModel(term, start, clauses, budget)
-  outcome = rewrite.run_scoped(
-    term_shape,
-    term,
-    strategy,
-    budget,
-    start,
-    (scope, head, left) => recorded_place(clauses, scope, head, left),
-    recorded_apply,
-  )
-
-  expect scoped_ending(outcome) == model.ending(strategy)
-  expect Calls.made == model.calls
+  expect_scoped_run_matches_model(term, strategy, start, clauses, first: budget, later: [])
 }

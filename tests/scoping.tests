@@ -32,6 +32,8 @@ pub type ScopedRule =
   | outside(Symbol, Rule)  // Declines in this scope.
   | to_scope               // Gives a node its scope's symbol, unless it has that already.
 
+pub type ScopedRules = List<ScopedRule> where it.size <= 6
+
 pub fn apply_scoped(label: ScopedRule, term: Term, scope: Symbol) -> Term? {
   match label {
     :anywhere(rule) => rules.apply(rule, term)
