@@ -2,6 +2,7 @@
 import rewrite { Budget, Outcome, Place, ScopedOutcome, Strategy }
 import ./expressions { Expr, Rule, expr_shape }
 import ./markup { Node, NodeHead, node_shape, show }
+import ./summaries { summary }
 
 type Tidying = squeeze | trim | prune
 
@@ -18,13 +19,6 @@ fn tidy(rule: Tidying, node: Node) -> Node? {
 
 fn paragraph(texts: [Str]) -> Node { :element("p", texts.map(text => Node.text(text))) }
 
-fn summary(take outcome: Outcome<Node, NodeHead, Tidying>) -> Text {
-  match take outcome {
-    :finished(node, steps) => "finished at {show(node)} after {steps}"
-    :exhausted(paused) => "exhausted at {show(paused.tree())} after {paused.steps()}"
-  }
-}
-
 fn tidied(node: Node, labels: [Tidying], budget: Budget = 100) -> Outcome<Node, NodeHead, Tidying> {
   rewrite.normalize(node_shape, node, labels, budget, tidy, rewrite.changes_only())
 }
@@ -38,7 +32,7 @@ test "a normalisation moves on from a text that's already tidy" {
     tidy(rule, node)
   }, rewrite.changes_only())
 
-  expect summary(outcome) == `finished at p["a b" em["c"]] after 1`
+  expect summary(outcome, show) == `finished at p["a b" em["c"]] after 1`
   expect offered == [`"a  b"`, `"a b"`, `"c"`, `em["c"]`, `p["a b" em["c"]]`]
 }
 
@@ -49,26 +43,26 @@ test "without asking, it spends its whole budget there" {
     tidy(rule, node)
   })
 
-  expect summary(outcome) == `exhausted at p["a b" em["c"]] after 100`
+  expect summary(outcome, show) == `exhausted at p["a b" em["c"]] after 100`
   expect not offered.has(`"c"`)
 }
 
 test "a rule that changes nothing gives way to the next" {
-  expect summary(tidied(paragraph([" a", "b  c "]), [:squeeze, :trim]))
+  expect summary(tidied(paragraph([" a", "b  c "]), [:squeeze, :trim]), show)
     == `finished at p["a" "b c"] after 3`
 
   choice = Strategy<Tidying>.choice([:rule(:squeeze), :rule(:trim)])
-  expect summary(rewrite.run(node_shape, :text(" a"), choice, 100, tidy, rewrite.changes_only()))
-    == `finished at "a" after 1`
+  outcome = rewrite.run(node_shape, :text(" a"), choice, 100, tidy, rewrite.changes_only())
+  expect summary(outcome, show) == `finished at "a" after 1`
 }
 
 test "only a change exhausts a run, before or after resuming" {
-  expect summary(tidied(paragraph(["a b"]), [:squeeze], 0)) == `finished at p["a b"] after 0`
+  expect summary(tidied(paragraph(["a b"]), [:squeeze], 0), show) == `finished at p["a b"] after 0`
 
   outcome = tidied(paragraph(["a b", "c  d", "e"]), [:squeeze], 0)
-  expect summary(outcome) == `exhausted at p["a b" "c  d" "e"] after 0`
+  expect summary(outcome, show) == `exhausted at p["a b" "c  d" "e"] after 0`
   :exhausted(paused) = outcome else panic("the second text needs a step")
-  expect summary(paused.resume(1, tidy)) == `finished at p["a b" "c d" "e"] after 1`
+  expect summary(paused.resume(1, tidy), show) == `finished at p["a b" "c d" "e"] after 1`
 }
 
 test "a repeat ends at the round that changes nothing" {
@@ -79,43 +73,34 @@ test "a repeat ends at the round that changes nothing" {
     tidy(rule, node)
   }, rewrite.changes_only())
 
-  expect summary(outcome) == `finished at p["a"] after 1`
+  expect summary(outcome, show) == `finished at p["a"] after 1`
   expect calls == 2
 }
 
 fn sum_of(a: Str, b: Str) -> Expr { :add(:variable(a), :variable(b)) }
 
-fn expr_summary(take outcome: Outcome<Expr, expressions.Operator, Rule>) -> Text {
-  match take outcome {
-    :finished(expr, steps) => "finished at {expressions.show(expr)} after {steps}"
-    :exhausted(paused) => "exhausted at {expressions.show(paused.tree())} after {paused.steps()}"
-  }
-}
-
 fn swapped_everywhere(expr: Expr) -> Text {
-  expr_summary(
-    rewrite.normalize(
-      expr_shape,
-      expr,
-      [Rule.commute],
-      100,
-      expressions.apply,
-      rewrite.changes_only(),
-    )
+  outcome = rewrite.normalize(
+    expr_shape,
+    expr,
+    [Rule.commute],
+    100,
+    expressions.apply,
+    rewrite.changes_only(),
   )
+  summary(outcome, expressions.show)
 }
 
 fn swapped_once(expr: Expr) -> Text {
-  expr_summary(
-    rewrite.run(
-      expr_shape,
-      expr,
-      :rule(Rule.commute),
-      100,
-      expressions.apply,
-      rewrite.changes_only(),
-    )
+  outcome = rewrite.run(
+    expr_shape,
+    expr,
+    :rule(Rule.commute),
+    100,
+    expressions.apply,
+    rewrite.changes_only(),
   )
+  summary(outcome, expressions.show)
 }
 
 test "swapping goes on forever, unless the operands are equal" {

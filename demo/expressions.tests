@@ -1,4 +1,5 @@
 import rewrite { Budget, ScopedOutcome, Strategy }
+import ./summaries { scoped_summary }
 
 type Inlining = ScopedOutcome<Expr, Operator, Evaluation, Known>
 type Call = bind(Known, Operator, List<Expr>) | evaluate(Evaluation, Expr, Known)
@@ -26,13 +27,6 @@ fn recorded_evaluate(label: Evaluation, expr: Expr, known: Known) -> Expr? {
   evaluate(label, expr, known)
 }
 
-fn summary(take outcome: Inlining) -> Text {
-  match take outcome {
-    :finished(expr, steps) => "finished at {show(expr)} after {steps}"
-    :exhausted(paused) => "exhausted at {show(paused.tree())} after {paused.steps()}"
-  }
-}
-
 // Normalises let x = 1 + 2 in x + (let x = x + y in x).
 fn inline_hidden_name(budget: Budget) -> Inlining {
   inner = Expr.let("x", :add(:variable("x"), :variable("y")), :variable("x"))
@@ -56,7 +50,7 @@ fn one_more_step(take outcome: Inlining) -> Inlining {
 const inlined = "finished at (let x = 3 in (3 + (let x = (3 + y) in x))) after 3"
 
 test "an inner binding hides a name in its body, but not in its value" {
-  expect summary(inline_hidden_name(100)) == inlined
+  expect scoped_summary(inline_hidden_name(100), show) == inlined
   expect Calls.made.count(call => call is :bind(_, _, _)) == 10
 }
 
@@ -65,15 +59,17 @@ test "a step at a time, that run makes the same calls in the same order" {
   at_once = copy Calls.made
 
   first = inline_hidden_name(1)
-  expect summary(first) == "exhausted at (let x = 3 in (x + (let x = (x + y) in x))) after 1"
+  expect scoped_summary(first, show)
+    == "exhausted at (let x = 3 in (x + (let x = (x + y) in x))) after 1"
   second = one_more_step(first)
-  expect summary(second) == "exhausted at (let x = 3 in (3 + (let x = (x + y) in x))) after 2"
-  expect summary(one_more_step(second)) == inlined
+  expect scoped_summary(second, show)
+    == "exhausted at (let x = 3 in (3 + (let x = (x + y) in x))) after 2"
+  expect scoped_summary(one_more_step(second), show) == inlined
   expect Calls.made[at_once.size..] == at_once
 }
 
 fn evaluated(expr: Expr, strategy: Strategy<Evaluation>) -> Text {
-  summary(rewrite.run_scoped(expr_shape, expr, strategy, 100, Known(), bind, evaluate))
+  scoped_summary(rewrite.run_scoped(expr_shape, expr, strategy, 100, Known(), bind, evaluate), show)
 }
 
 test "a value that isn't a number yet is only inlined by a later traversal" {

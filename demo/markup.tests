@@ -1,4 +1,5 @@
-import rewrite { Budget, ScopedOutcome }
+import rewrite { Budget }
+import ./summaries { scoped_summary }
 
 type Edit = squeeze | unwrap | wrap
 
@@ -10,31 +11,23 @@ fn apply_edit(label: Edit, node: Node, _scope: NoScope) -> Node? {
   }
 }
 
-fn summary<Label: Owned + Copy, Scope: Owned>(
-  take outcome: ScopedOutcome<Node, NodeHead, Label, Scope>,
-) -> Text {
-  :finished(node, steps) = take outcome else return "exhausted"
-  "{show(node)} after {steps}"
-}
-
 fn edited(node: Node, strategy: Strategy<Edit>) -> Text {
-  summary(
+  outcome =
     rewrite.run_scoped(node_shape, node, strategy, 100, NoScope {}, close_preformatted, apply_edit)
-  )
+  scoped_summary(outcome, show)
 }
 
 fn normalized(node: Node, labels: [Edit], budget: Budget = 100) -> Text {
-  summary(
-    rewrite.normalize_scoped(
-      node_shape,
-      node,
-      labels,
-      budget,
-      NoScope {},
-      close_preformatted,
-      apply_edit,
-    )
+  outcome = rewrite.normalize_scoped(
+    node_shape,
+    node,
+    labels,
+    budget,
+    NoScope {},
+    close_preformatted,
+    apply_edit,
   )
+  scoped_summary(outcome, show)
 }
 
 fn spaced(tag: Str) -> Node { :element(tag, [:text("a  b")]) }
@@ -69,21 +62,24 @@ test "a pre is offered to the rule, and nothing inside it is" {
   )
 
   squeezed = `p["a b" pre["c  d" em["e  f"]] em["g h"]]`
-  expect summary(outcome) == "{squeezed} after 2"
+  expect scoped_summary(outcome, show) == "finished at {squeezed} after 2"
   expect places == 6
   expect offered
     == [`"a  b"`, `"a b"`, `pre["c  d" em["e  f"]]`, `"g  h"`, `"g h"`, `em["g h"]`, squeezed]
 }
 
 test "preformatted text needs no budget" {
-  expect normalized(spaced("pre"), [:squeeze], 0) == `pre["a  b"] after 0`
+  expect normalized(spaced("pre"), [:squeeze], 0) == `finished at pre["a  b"] after 0`
 }
 
 test "renaming a parent opens or closes its children, the next time a traversal comes to them" {
-  expect edited(spaced("pre"), :top_down(:rules([:unwrap, :squeeze]))) == `div["a b"] after 2`
-  expect edited(spaced("pre"), :bottom_up(:rules([:unwrap, :squeeze]))) == `div["a  b"] after 1`
-  expect normalized(spaced("pre"), [:unwrap, :squeeze]) == `div["a b"] after 2`
-  expect edited(spaced("tt"), :top_down(:rules([:wrap, :squeeze]))) == `pre["a  b"] after 1`
+  expect edited(spaced("pre"), :top_down(:rules([:unwrap, :squeeze])))
+    == `finished at div["a b"] after 2`
+  expect edited(spaced("pre"), :bottom_up(:rules([:unwrap, :squeeze])))
+    == `finished at div["a  b"] after 1`
+  expect normalized(spaced("pre"), [:unwrap, :squeeze]) == `finished at div["a b"] after 2`
+  expect edited(spaced("tt"), :top_down(:rules([:wrap, :squeeze])))
+    == `finished at pre["a  b"] after 1`
 }
 
 test "a heading is numbered by the sections around it" {
@@ -107,7 +103,7 @@ test "a heading is numbered by the sections around it" {
     },
   )
 
-  expect summary(outcome) == "section[h1[] section[h2[]] h1[]] after 3"
+  expect scoped_summary(outcome, show) == "finished at section[h1[] section[h2[]] h1[]] after 3"
   expect places == 4
 }
 
