@@ -210,7 +210,7 @@ Every call accepts such a tree, but it can't be copied, so a run can't count onl
 **Give `has_cleanups: true` to `fold`, `unfold` and each run,** as their last argument. Stet runs a tree's cleanups by recursion, which overflows the stack at about a million deep, or sooner on a small stack. With that argument the package drops subtrees a node at a time, and a paused run remembers to. Do the same when you've finished with a very deep tree, by `shape.release(tree)`, or with a paused run, by `shape.release(paused.tree())`. The package can't take apart your heads, seeds, scopes or a fold's answers, so don't put cleanups very deep inside one of those.
 
 Stet rules some things out:
-- **`split` and `rebuild` can only move an asset,** since they're stored functions. If one might make or drop an asset, the shape is refused, with `effect-not-allowed` or `impure-contract`. Even an emptied list, or what a Map's `put` returns, counts as dropped. So end the list with `drop_empty()`, and `match take` the optional with a panic for `some`. tests/cleanups.tests has a tree whose children are in a Map.
+- **`split` and `rebuild` can only move an asset,** since they're stored functions. If one might make or drop an asset, the shape is refused, with `effect-not-allowed` or `impure-contract`. Even an emptied list, or what a Map's `put` returns, counts as dropped. So end the list with `drop_empty()`, and `match take` the optional with a panic for `some`. tests/cleanups_by_example.tests has a tree whose children are in a Map.
 - **A node that has a cleanup itself can't be taken apart.** If its children are in a List, its head can be the node with that list emptied, as in the same tests. If nothing can be left in its children's place, it can't have a `Shape`, so move the cleanup to a field, as above.
 - **A tree that holds a `must finish` value can't have a `Shape`,** since a call that fails has to drop it. `fold_borrowed` can't read one either. Give the value a cleanup instead, or use a table as below.
 - **A rule only borrows its subtree, so its replacement can't keep any of the assets there,** and `Frozen` can't share them. To move assets around, use `fold`, which owns each head. Or keep them in a table of your own, with their ids in the tree, which can then be copied and can count only changes.

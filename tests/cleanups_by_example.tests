@@ -1,32 +1,10 @@
-// Trees whose nodes own something that has to be released.
+// Small examples of which assets each call releases, and in what order. The last few are the other
+// kinds of tree that can have cleanups.
 import rewrite { Budget, Children, Outcome, Shape, TooManyNodes }
+import ../test/assets { Asset, Assets, Node, node, shape }
+import ./ledger { Ledger }
 
-port Assets {
-  release(number: Int)
-}
-
-type Releases { numbers: List<Int> = [] }
-
-Releases is Assets {
-  fn release(edit self, number: Int) { @numbers.push(number) }
-}
-
-with Assets = Releases {}
-
-unique type Asset { number: Int } cleanup Assets.release(number)
-type Node { asset: Asset, children: List<Node> }
-
-const shape = Shape<Node, Asset> { split, rebuild }
-
-fn split(take tree: Node) -> (Asset, List<Node>) { (take tree.asset, take tree.children) }
-
-fn rebuild(take asset: Asset, edit children: Children<Node>) -> Node {
-  Node { asset, children: children.rest() }
-}
-
-fn node(number: Int, take children: List<Node>) -> Node {
-  Node { asset: Asset { number }, children }
-}
+with Assets = Ledger {}
 
 fn four_nodes() -> Node { node(1, [node(2, []), node(3, [node(4, [])])]) }
 
@@ -42,34 +20,31 @@ fn total(take tree: Node) -> Int {
 test "a fold adds up the assets, and releases each" {
   expect total(node(7, [])) == 7
   expect total(four_nodes()) == 10
-  expect Assets.numbers == [7, 2, 4, 3, 1]
+  expect Assets.released == [7, 2, 4, 3, 1]
 }
 
 fn count_down(max_nodes: Int) -> Node {
   rewrite.unfold(shape, 3, max_nodes, number => {
-    (Asset { number }, if number > 1 { [number - 1] } else { [] })
+    (Asset(number), if number > 1 { [number - 1] } else { [] })
   })
 }
 
 test "an unfold grows a tree, and releases nothing" {
   tree = count_down(3)
-  expect show(tree) == "3[2[1]]" and Assets.numbers.is_empty()
+  expect show(tree) == "3[2[1]]" and Assets.released.is_empty()
 }
 
 test "an unfold that passes its limit releases what it made" {
   expect count_down(2) fails TooManyNodes { max_nodes: 2 }
-  expect Assets.numbers.sorted() == [2, 3]
+  expect Assets.released.sorted() == [2, 3]
 }
 
 test "it releases the newest seeds first" {
-  expect rewrite.unfold(shape, Asset { number: 1 }, 3, seed => {
-    (
-      Asset { number: 0 },
-      [Asset { number: 10 * seed.number }, Asset { number: 10 * seed.number + 1 }],
-    )
+  expect rewrite.unfold(shape, Asset(1), 3, seed => {
+    (Asset(0), [Asset(10 * seed.number), Asset(10 * seed.number + 1)])
   }) fails TooManyNodes { max_nodes: 3 }
 
-  expect Assets.numbers.filter(number => number > 0) == [1, 10, 101, 100, 11]
+  expect Assets.released.filter(number => number > 0) == [1, 10, 101, 100, 11]
 }
 
 fn two_to_twenty(_label: Text, tree: Node) -> Node? {
@@ -82,21 +57,21 @@ fn normalize(budget: Budget) -> Outcome<Node, Asset, Text> {
 
 test "a rewrite releases only what it replaces" {
   :finished(tree, 1) = take normalize(100) else panic("there's one step to take")
-  expect show(tree) == "1[20, 3[4]]" and Assets.numbers == [2]
+  expect show(tree) == "1[20, 3[4]]" and Assets.released == [2]
 }
 
 test "a paused run has released nothing, and can be resumed" {
   :exhausted(paused) = take normalize(0) else panic("there's one step to take")
-  expect Assets.numbers.is_empty()
+  expect Assets.released.is_empty()
 
   :finished(tree, 1) = take paused.resume(1, two_to_twenty) else panic("one step is enough")
-  expect show(tree) == "1[20, 3[4]]" and Assets.numbers == [2]
+  expect show(tree) == "1[20, 3[4]]" and Assets.released == [2]
 }
 
 test "dropping a paused run releases its tree and its waiting replacement" {
   :exhausted(paused) = take normalize(0) else panic("there's one step to take")
   _ = take paused
-  expect Assets.numbers.sorted() == [1, 2, 3, 4, 20]
+  expect Assets.released.sorted() == [1, 2, 3, 4, 20]
 }
 
 fn two_over_three() -> Node { node(1, [node(2, [node(3, [])]), node(4, [])]) }
@@ -108,10 +83,10 @@ test "a fold can move every asset to a new tree, and releasing that goes parents
     parent
   }, has_cleanups: true)
 
-  expect show(mirrored) == "1[4, 2[3]]" and Assets.numbers.is_empty()
+  expect show(mirrored) == "1[4, 2[3]]" and Assets.released.is_empty()
 
   shape.release(mirrored)
-  expect Assets.numbers == [1, 4, 2, 3]
+  expect Assets.released == [1, 4, 2, 3]
 }
 
 fn prune_two(take tree: Node, budget: Budget) -> Outcome<Node, Asset, Int> {
@@ -122,13 +97,13 @@ fn prune_two(take tree: Node, budget: Budget) -> Outcome<Node, Asset, Int> {
 
 test "taking a pause's tree releases its replacement, and a step releases a whole subtree" {
   :exhausted(paused) = take prune_two(two_over_three(), 0) else panic("there's one step to take")
-  expect Assets.numbers.is_empty()
+  expect Assets.released.is_empty()
 
   tree = paused.tree()
-  expect show(tree) == "1[2[3], 4]" and Assets.numbers == [20]
+  expect show(tree) == "1[2[3], 4]" and Assets.released == [20]
 
   :finished(pruned, 1) = take prune_two(tree, 1) else panic("one step is enough")
-  expect show(pruned) == "1[20, 4]" and Assets.numbers == [20, 2, 3]
+  expect show(pruned) == "1[20, 4]" and Assets.released == [20, 2, 3]
 }
 
 type Page = image(Asset) | framed(Asset, Page) | columns(Page, Page)
@@ -153,25 +128,18 @@ fn rebuild_page(take head: PageHead, edit children: Children<Page>) -> Page {
 }
 
 test "a variant with assets can take its children singly" {
-  page = Page.columns(
-    :image(Asset { number: 1 }),
-    :framed(Asset { number: 2 }, :image(Asset { number: 3 })),
-  )
+  page = Page.columns(:image(Asset(1)), :framed(Asset(2), :image(Asset(3))))
   outcome = rewrite.normalize(page_shape, page, [3], 100, (number, part) => {
-    if part is :image(asset) and asset.number == number {
-      :image(Asset { number: 30 })
-    } else {
-      none
-    }
+    if part is :image(asset) and asset.number == number { :image(Asset(30)) } else { none }
   })
 
   expect outcome is :finished(:columns(:image(_), :framed(_, :image(asset))), 1)
     and asset.number == 30
-  expect Assets.numbers == [3]
+  expect Assets.released == [3]
 }
 
 // A node that has a cleanup itself stays whole, so its head is the node without its children.
-unique type Layer { number: Int, layers: List<Layer> } cleanup Assets.release(number)
+unique type Layer { id: Int, number: Int, layers: List<Layer> } cleanup Assets.release(id, number)
 
 fn split_layer(take layer: Layer) -> (Layer, List<Layer>) {
   layers = layer.layers.take()
@@ -186,7 +154,7 @@ fn rebuild_layer(take layer: Layer, edit children: Children<Layer>) -> Layer {
 test "a node can have the cleanup itself" {
   layer_shape = Shape<Layer, Layer> { split: split_layer, rebuild: rebuild_layer }
   grown = rewrite.unfold(layer_shape, 2, 2, number => {
-    (Layer { number, layers: [] }, if number > 1 { [number - 1] } else { [] })
+    (Layer { id: Assets.acquire(), number, layers: [] }, if number > 1 { [number - 1] } else { [] })
   })
 
   expect rewrite.fold<Layer, Layer, Int>(
@@ -194,7 +162,7 @@ test "a node can have the cleanup itself" {
     grown,
     (layer, totals) => layer.number + totals.sum(),
   ) == 3
-  expect Assets.numbers == [1, 2]
+  expect Assets.released == [1, 2]
 }
 
 type Folder { asset: Asset, entries: Map<Text, Folder> }
@@ -225,9 +193,9 @@ fn rebuild_folder(take head: FolderHead, edit children: Children<Folder>) -> Fol
 test "children can be in a Map" {
   folder_shape = Shape<Folder, FolderHead> { split: split_folder, rebuild: rebuild_folder }
   grown = rewrite.unfold(folder_shape, 2, 2, number => {
-    head = FolderHead { asset: Asset { number }, names: List.filled(number - 1, "inner") }
+    head = FolderHead { asset: Asset(number), names: List.filled(number - 1, "inner") }
     (head, List.filled(number - 1, 1))
   })
 
-  expect grown.entries["inner"].asset.number == 1 and Assets.numbers.is_empty()
+  expect grown.entries["inner"].asset.number == 1 and Assets.released.is_empty()
 }

@@ -1,63 +1,29 @@
 // Makes every kind of call on generated trees whose nodes each own an asset, and fails it at any
 // point. It has to answer as it does for a Term, and leave held just the assets that it returns.
 // These trees are shallow, so that holds whether or not the call is told that they have cleanups.
-import rewrite { Children, Place, Shape, Strategy }
+import rewrite { Place, Strategy }
+import ../test/assets { Asset, Assets, Node, shape }
+import ./ledger { Ledger }
 import ./rules { Ending, Rule, SmallBudget, ending_of }
 import ./scoping { Clauses, ScopedRule, apply_scoped, place_by, scoped_ending }
 import ./slices { Slice }
 import ./terms { Symbol, Term, term_shape }
 
-port Assets {
-  acquire() -> Int
-  release(id: Int)
-  is_held(id: Int) -> Bool
-  held_count() -> Int
-}
-
-type Ledger { held: Set<Int> = Set(), next_id: Int = 0 }
-
-Ledger is Assets {
-  fn acquire(edit self) -> Int {
-    @next_id += 1
-    @held.add(@next_id)
-    @next_id
-  }
-
-  fn release(edit self, id: Int) {
-    if not @held.has(id) { panic("an asset was released twice") }
-    _ = @held.swap_remove(id)
-  }
-
-  fn is_held(self, id: Int) -> Bool { @held.has(id) }
-  fn held_count(self) -> Int { @held.size }
-}
-
 with Assets = Ledger {}
 
-unique type Asset { id: Int, symbol: Symbol } cleanup Assets.release(id)
-type Node { asset: Asset, children: List<Node> }
+fn asset_of(symbol: Symbol) -> Asset { Asset(Int(symbol)) }
 
-const shape = Shape<Node, Asset> { split, rebuild }
-
-fn split(take node: Node) -> (Asset, List<Node>) { (take node.asset, take node.children) }
-
-fn rebuild(take asset: Asset, edit children: Children<Node>) -> Node {
-  Node { asset, children: children.rest() }
-}
-
-fn Asset.new(symbol: Symbol) -> Asset { Asset { id: Assets.acquire(), symbol } }
-
-fn Asset.read_symbol(self) -> Symbol {
-  if not Assets.is_held(@id) { panic("an asset was released while it was in use") }
-  @symbol
+fn symbol_of(asset: Asset) -> Symbol {
+  if not Assets.held_ids.has(asset.id) { panic("an asset was released while it was in use") }
+  Symbol.all[asset.number]
 }
 
 fn node_of(term: Term) -> Node {
-  Node { asset: Asset.new(term.symbol), children: term.children.map(node_of) }
+  Node { asset: asset_of(term.symbol), children: term.children.map(node_of) }
 }
 
 fn term_of(node: Node) -> Term {
-  Term { symbol: node.asset.read_symbol(), children: node.children.map(term_of) }
+  Term { symbol: symbol_of(node.asset), children: node.children.map(term_of) }
 }
 
 fn size_of(term: Term) -> Int { 1 + term.children.sum(size_of) }
@@ -84,7 +50,7 @@ test "a fold releases each asset once" (term: Term, calls: Calls?, has_cleanups:
   var left = calls
   folded: Term? = rewrite.fold<Node, Asset, Term>(shape, node_of(term), (asset, children) => {
     use_call(edit left)
-    Term { symbol: asset.read_symbol(), children }
+    Term { symbol: symbol_of(asset), children }
   }, has_cleanups) catch Refused(_) {
     none
   }
@@ -99,7 +65,7 @@ test "so does an unfold" (term: Term, calls: Calls?, max_nodes: SmallBudget, has
   grown: Term? = only_survivor(
     rewrite.unfold(shape, term, max_nodes, seed => {
       use_call(edit left)
-      (Asset.new(seed.symbol), seed.children)
+      (asset_of(seed.symbol), seed.children)
     }, has_cleanups)
   ) catch _ {
     none
@@ -182,15 +148,15 @@ fn place_of(
   left: [Node],
 ) -> Place<Asset> {
   use_call(edit calls)
-  match place_by(clauses, scope.read_symbol(), head.read_symbol(), left.map(term_of)) {
-    :open(symbol) => :open(Asset.new(symbol))
+  match place_by(clauses, symbol_of(scope), symbol_of(head), left.map(term_of)) {
+    :open(symbol) => :open(asset_of(symbol))
     :closed => :closed
   }
 }
 
 fn apply_in(edit calls: Int?, rule: ScopedRule, node: Node, scope: Asset) -> Node? {
   use_call(edit calls)
-  node_of(try apply_scoped(rule, term_of(node), scope.read_symbol()))
+  node_of(try apply_scoped(rule, term_of(node), symbol_of(scope)))
 }
 
 data ScopedRun {
@@ -199,13 +165,13 @@ data ScopedRun {
   clauses: Clauses,
   first: Slice,
   second: Slice,
-  places: Calls?,
-  rules: Calls?,
+  place_calls: Calls?,
+  rule_calls: Calls?,
   has_cleanups: Bool,
 }
 
 fn ScopedRun.on_terms(self) -> Ending {
-  var places = @places, asks = @rules
+  var place_calls = @place_calls, rule_calls = @rule_calls
   scoped_ending(
     rewrite.run_scoped(
       term_shape,
@@ -214,11 +180,11 @@ fn ScopedRun.on_terms(self) -> Ending {
       @first + @second,
       Symbol.a,
       (scope, head, left) => {
-        use_call(edit places)
+        use_call(edit place_calls)
         place_by(@clauses, scope, head, left)
       },
       (rule, term, scope) => {
-        use_call(edit asks)
+        use_call(edit rule_calls)
         apply_scoped(rule, term, scope)
       },
     )
@@ -226,23 +192,23 @@ fn ScopedRun.on_terms(self) -> Ending {
 }
 
 fn ScopedRun.on_assets(self) -> Ending {
-  var places = @places, asks = @rules
+  var place_calls = @place_calls, rule_calls = @rule_calls
   var outcome = rewrite.run_scoped(
     shape,
     node_of(@term),
     @strategy,
     @first,
-    Asset.new(:a),
-    (scope, head, left) => place_of(edit places, @clauses, scope, head, left),
-    (rule, node, scope) => apply_in(edit asks, rule, node, scope),
+    asset_of(:a),
+    (scope, head, left) => place_of(edit place_calls, @clauses, scope, head, left),
+    (rule, node, scope) => apply_in(edit rule_calls, rule, node, scope),
     has_cleanups: @has_cleanups,
   )
   outcome = match take outcome {
     :finished(node, steps) => :finished(node, steps)
     :exhausted(paused) => paused.resume(
       @second,
-      (scope, head, left) => place_of(edit places, @clauses, scope, head, left),
-      (rule, node, scope) => apply_in(edit asks, rule, node, scope),
+      (scope, head, left) => place_of(edit place_calls, @clauses, scope, head, left),
+      (rule, node, scope) => apply_in(edit rule_calls, rule, node, scope),
     )
   }
 

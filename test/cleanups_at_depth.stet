@@ -1,43 +1,23 @@
 // Very deep trees, whose cleanups use a port that `main` provides. Stet checks that for a program
 // in a way that it doesn't for a test.
-import rewrite { Children, Outcome, Place, ScopedOutcome, Shape, Strategy }
+import rewrite { Outcome, Place, ScopedOutcome, Strategy }
+import ./assets { Asset, Assets, Node, node, shape }
 
 // Stet runs a tree's cleanups by recursion, which overflows the stack at half of this. So the
 // package has to take a subtree apart wherever it lets go of one.
 const depth = 2_000_000
 
-port Assets {
-  acquire()
-  release()
-  held_count() -> Int
-}
-
+// This only counts, and gives every asset the same id, since there are so many of them.
 type Counter { held: Int = 0 }
 
 Counter is Assets {
-  fn acquire(edit self) { @held += 1 }
-  fn release(edit self) { @held -= 1 }
+  fn acquire(edit self) -> Int {
+    @held += 1
+    0
+  }
+
+  fn release(edit self, _id: Int, _number: Int) { @held -= 1 }
   fn held_count(self) -> Int { @held }
-}
-
-unique type Asset { number: Int } cleanup Assets.release()
-type Node { asset: Asset, children: List<Node> }
-
-const shape = Shape<Node, Asset> { split, rebuild }
-
-fn split(take tree: Node) -> (Asset, List<Node>) { (take tree.asset, take tree.children) }
-
-fn rebuild(take asset: Asset, edit children: Children<Node>) -> Node {
-  Node { asset, children: children.rest() }
-}
-
-fn Asset.new(number: Int) -> Asset {
-  Assets.acquire()
-  Asset { number }
-}
-
-fn node(number: Int, take children: List<Node>) -> Node {
-  Node { asset: Asset.new(number), children }
 }
 
 fn chain() -> Node {
@@ -64,10 +44,10 @@ fn is_refused<E>(work: fn() fails E) -> Bool {
 // The seed -1 grows into `two_chains`, whose leaf has the seed -2. Any other is a chain's depth.
 fn grow(seed: Int) -> (Asset, List<Int>) {
   match seed {
-    -1 => (Asset.new(1), [depth, -2, depth])
-    -2 => (Asset.new(2), [])
-    0 => (Asset.new(0), [])
-    else => (Asset.new(0), [seed - 1])
+    -1 => (Asset(1), [depth, -2, depth])
+    -2 => (Asset(2), [])
+    0 => (Asset(0), [])
+    else => (Asset(0), [seed - 1])
   }
 }
 
