@@ -20,15 +20,15 @@ fn rebuild(take head: NodeHead, edit children: Children<Node>) -> Node {
   }
 }
 
-pub type Cleanup = modern_tags | drop_empty | merge_nested
+pub type Rule = modern_tags | drop_empty | merge_nested
 
 // The tags are renamed first, so that a <b> inside a <strong> is seen to be a repeat.
-pub const tidy: Strategy<Cleanup> =
+pub const tidy: Strategy<Rule> =
   :sequence([:top_down(:rule(:modern_tags)), :innermost(:rules([:drop_empty, :merge_nested]))])
 
-pub fn apply(cleanup: Cleanup, node: Node) -> Node? {
+pub fn apply(rule: Rule, node: Node) -> Node? {
   :element(tag, children) = node else return none
-  match cleanup {
+  match rule {
     :modern_tags if tag == "b" => :element("strong", children)
     :drop_empty if children.any(is_empty) => :element(tag, children.filter(n => not is_empty(n)))
     :merge_nested if children is [:element(inner, _)] and inner == tag => children[0]

@@ -20,20 +20,29 @@ Counter is Assets {
   fn held_count(self) -> Int { @held }
 }
 
+// The numbers of the nodes that a check can name. Every node of a chain is a link.
+const link = 0
+const root = 1
+const middle_leaf = 2
+const new_root = 3
+const new_leaf = 4
+
 fn chain() -> Node {
-  var tree = node(0, [])
-  for _ in 0..depth { tree = node(0, [tree]) }
+  var tree = node(link, [])
+  for _ in 0..depth { tree = node(link, [tree]) }
   tree
 }
 
-// A call that's at the leaf 2 has finished with one deep subtree, and hasn't started another.
-fn two_chains() -> Node { node(1, [chain(), node(2, []), chain()]) }
+// A call that's at the middle leaf has finished with one deep subtree, and hasn't started another.
+fn two_chains() -> Node { node(root, [chain(), node(middle_leaf, []), chain()]) }
+
+fn replacement() -> Node { node(new_root, [node(new_leaf, []), chain()]) }
 
 data Refused {}
 
 // Makes a call give up at the node that has this number.
-fn refuse_at(number: Int, asset: Asset) {
-  if asset.number == number { fail Refused {} }
+fn refuse_at(number: Int?, asset: Asset) {
+  if number == asset.number { fail Refused {} }
 }
 
 fn is_refused<E>(work: fn() fails E) -> Bool {
@@ -41,62 +50,62 @@ fn is_refused<E>(work: fn() fails E) -> Bool {
   false
 }
 
-// The seed -1 grows into `two_chains`, whose leaf has the seed -2. Any other is a chain's depth.
-fn grow(seed: Int) -> (Asset, List<Int>) {
+// Each seed grows into the tree that it's named for. A chain's has its depth.
+type Seed = two_chains | middle_leaf | chain(Int)
+
+fn grow(seed: Seed) -> (Asset, List<Seed>) {
   match seed {
-    -1 => (Asset(1), [depth, -2, depth])
-    -2 => (Asset(2), [])
-    0 => (Asset(0), [])
-    else => (Asset(0), [seed - 1])
+    :two_chains => (Asset(root), [:chain(depth), :middle_leaf, :chain(depth)])
+    :middle_leaf => (Asset(middle_leaf), [])
+    :chain(0) => (Asset(link), [])
+    :chain(left) => (Asset(link), [:chain(left - 1)])
   }
 }
 
-fn grow_all_but_the_leaf(seed: Int) -> (Asset, List<Int>) {
-  if seed == -2 { fail Refused {} }
+fn grow_all_but_the_leaf(seed: Seed) -> (Asset, List<Seed>) {
+  if seed is :middle_leaf { fail Refused {} }
   grow(seed)
 }
 
 const everywhere: Strategy<Text> = :top_down(:rule("the only rule"))
 
-// Replaces the node that has this number, and fails at one that's numbered `refused`.
-fn apply(number: Int, refused: Int, tree: Node) -> Node? {
-  refuse_at(refused, tree.asset)
-  if tree.asset.number == number { node(3, [node(4, []), chain()]) } else { none }
+// What the user's functions do in a run over `two_chains`. Each field is a node's number.
+data Plan {
+  replaces: Int? = none,
+  rule_fails_at: Int? = none,
+  scope_fails_after: Int? = none,  // It fails for the child to the right of this one.
 }
 
-// No node has this number.
-const nowhere = 9
+fn Plan.apply(self, tree: Node) -> Node? {
+  refuse_at(@rule_fails_at, tree.asset)
+  if @replaces == tree.asset.number { replacement() } else { none }
+}
 
-fn run(budget: Int, number: Int, refused: Int) -> Outcome<Node, Asset, Text> {
+fn Plan.place_of(self, left: [Node]) -> Place<Int> {
+  if left.last() is some(previous) { refuse_at(@scope_fails_after, previous.asset) }
+  :open(0)
+}
+
+fn run(plan: Plan, budget: Int) -> Outcome<Node, Asset, Text> {
   rewrite.run(
     shape,
     two_chains(),
     everywhere,
     budget,
-    (_, tree) => apply(number, refused, tree),
+    (_, tree) => plan.apply(tree),
     has_cleanups: true,
   )
 }
 
-fn place_of(refused: Int, left: [Node]) -> Place<Int> {
-  if left.last() is some(previous) { refuse_at(refused, previous.asset) }
-  :open(0)
-}
-
-fn run_scoped(
-  budget: Int,
-  number: Int,
-  refused: Int,
-  refused_after: Int,
-) -> ScopedOutcome<Node, Asset, Text, Int> {
+fn run_scoped(plan: Plan, budget: Int) -> ScopedOutcome<Node, Asset, Text, Int> {
   rewrite.run_scoped(
     shape,
     two_chains(),
     everywhere,
     budget,
     0,
-    (_, _, left) => place_of(refused_after, left),
-    (_, tree, _) => apply(number, refused, tree),
+    (_, _, left) => plan.place_of(left),
+    (_, tree, _) => plan.apply(tree),
     has_cleanups: true,
   )
 }
@@ -111,40 +120,63 @@ fn check<E>(title: Str, work: fn() -> Bool fails E) fails E {
 fn check_folds() {
   check("a fold that fails", () => is_refused(() => {
     _ = rewrite.fold<Node, Asset, Int>(shape, two_chains(), (asset, _) => {
-      refuse_at(2, asset)
+      refuse_at(middle_leaf, asset)
       0
     }, has_cleanups: true)
   }))
 
   check("an unfold that fails", () => is_refused(() => {
-    shape.release(rewrite.unfold(shape, -1, 3 * depth, grow_all_but_the_leaf, has_cleanups: true))
+    shape.release(
+      rewrite.unfold(shape, Seed.two_chains, 3 * depth, grow_all_but_the_leaf, has_cleanups: true)
+    )
   }))
 
   check("an unfold that passes its limit", () => {
-    is_refused(() => shape.release(rewrite.unfold(shape, -1, 2 * depth, grow, has_cleanups: true)))
+    is_refused(
+      () => shape.release(
+        rewrite.unfold(shape, Seed.two_chains, 2 * depth, grow, has_cleanups: true)
+      )
+    )
   })
+}
+
+fn name_of(number: Int) -> Str {
+  if number == root { "the root" } else { "the middle leaf" }
 }
 
 // Each of these is tried at the root, and between the two chains.
 fn check_runs(at: Int) {
-  check("a rule that fails at {at}", () => is_refused(() => release_outcome(run(1, nowhere, at))))
-  check("a pause at {at}", () => not release_outcome(run(0, at, nowhere)))
-  check("a step at {at}, after a pause", () => {
-    :exhausted(paused) = take run(0, at, nowhere) else return false
+  check("a rule that fails at {name_of(at)}", () => {
+    is_refused(() => release_outcome(run(Plan { rule_fails_at: at }, budget: 1)))
+  })
+
+  check(
+    "a pause at {name_of(at)}",
+    () => not release_outcome(run(Plan { replaces: at }, budget: 0)),
+  )
+  check("a step at {name_of(at)}, after a pause", () => {
+    :exhausted(paused) = take run(Plan { replaces: at }, budget: 0) else return false
     release_outcome(paused.resume(1, (_, _) => none))
   })
 
-  check("a failure after a step at {at}", () => is_refused(() => release_outcome(run(1, at, 4))))
+  check("a failure after a step at {name_of(at)}", () => {
+    plan = Plan { replaces: at, rule_fails_at: new_leaf }
+    is_refused(() => release_outcome(run(plan, budget: 1)))
+  })
 }
 
 fn check_scoped_runs(at: Int) {
-  check("a scoped rule that fails after a step at {at}", () => {
-    is_refused(() => release_scoped(run_scoped(1, at, 4, nowhere)))
+  check("a scoped rule that fails after a step at {name_of(at)}", () => {
+    plan = Plan { replaces: at, rule_fails_at: new_leaf }
+    is_refused(() => release_scoped(run_scoped(plan, budget: 1)))
   })
 
-  check("a scoped pause at {at}", () => not release_scoped(run_scoped(0, at, nowhere, nowhere)))
-  check("a scoped step at {at}, after a pause", () => {
-    :exhausted(paused) = take run_scoped(0, at, nowhere, nowhere) else return false
+  check("a scoped pause at {name_of(at)}", () => {
+    not release_scoped(run_scoped(Plan { replaces: at }, budget: 0))
+  })
+
+  check("a scoped step at {name_of(at)}, after a pause", () => {
+    :exhausted(paused) = take run_scoped(Plan { replaces: at }, budget: 0) else return false
     release_scoped(paused.resume(1, (_, _, _) => :closed, (_, _, _) => none))
   })
 }
@@ -156,7 +188,7 @@ fn check_normalizations() {
       two_chains(),
       ["replace"],
       1,
-      (_, tree) => apply(1, nowhere, tree),
+      (_, tree) => Plan { replaces: root }.apply(tree),
       has_cleanups: true,
     )
     release_outcome(outcome)
@@ -170,7 +202,7 @@ fn check_normalizations() {
       1,
       0,
       (_, _, _) => :closed,
-      (_, tree, _) => apply(1, nowhere, tree),
+      (_, tree, _) => Plan { replaces: root }.apply(tree),
       has_cleanups: true,
     )
     release_scoped(outcome)
@@ -199,20 +231,20 @@ fn release_scoped(take outcome: ScopedOutcome<Node, Asset, Text, Int>) -> ignora
 }
 
 fn check_all() {
-  check("a step", () => {
-    rewrite.run(shape, chain(), :rule(0), 1, (_, _) => node(1, []), has_cleanups: true)
+  check("a step that replaces a whole chain", () => {
+    rewrite.run(shape, chain(), :rule(0), 1, (_, _) => node(new_leaf, []), has_cleanups: true)
       is :finished(_, 1)
   })
 
   check_folds()
   check_normalizations()
-  for at in [1, 2] {
+  for at in [root, middle_leaf] {
     check_runs(at)
     check_scoped_runs(at)
   }
 
   check("a scope function that fails", () => {
-    is_refused(() => release_scoped(run_scoped(1, nowhere, nowhere, 2)))
+    is_refused(() => release_scoped(run_scoped(Plan { scope_fails_after: middle_leaf }, budget: 1)))
   })
 }
 
