@@ -36,7 +36,7 @@ test "a normalisation moves on from a text that's already tidy" {
   expect offered == [`"a  b"`, `"a b"`, `"c"`, `em["c"]`, `p["a b" em["c"]]`]
 }
 
-test "without asking, it spends its whole budget there" {
+test "a normalisation that counts every replacement spends its whole budget on one tidy text" {
   var offered = List<Text>()
   outcome = rewrite.normalize(node_shape, page(), [Tidying.squeeze], 100, (rule, node) => {
     offered.push(show(node))
@@ -108,7 +108,7 @@ test "swapping goes on forever, unless the operands are equal" {
   expect swapped_everywhere(sum_of("x", "y")) == "exhausted at (x + y) after 100"
 }
 
-test "whole subtrees are compared" {
+test "swapping two sums is a change only if they differ somewhere" {
   expect swapped_once(:add(sum_of("x", "y"), sum_of("x", "y")))
     == "finished at ((x + y) + (x + y)) after 0"
   expect swapped_once(:add(sum_of("x", "y"), sum_of("x", "z")))

@@ -54,7 +54,7 @@ test "an inner binding hides a name in its body, but not in its value" {
   expect Calls.made.count(call => call is :bind(_, _, _)) == 10
 }
 
-test "a step at a time, that run makes the same calls in the same order" {
+test "inlining a step at a time makes the same calls, in the same order, as inlining at once" {
   _ = inline_hidden_name(100)
   at_once = copy Calls.made
 

@@ -112,8 +112,8 @@ fn run_scoped(plan: Plan, budget: Int) -> ScopedOutcome<Node, Asset, Text, Int> 
 
 fn check<E>(title: Str, work: fn() -> Bool fails E) fails E {
   start = Clock.monotonic()
-  if not work() { panic("a call ended in the wrong way") }
-  if Assets.held_count() != 0 { panic("the assets weren't each released once") }
+  if not work() { panic("{title} ended in the wrong way") }
+  if Assets.held_count() != 0 { panic("{title} didn't release each asset once") }
   Console.print("{title}: {(Clock.monotonic() - start).ms()} ms")
 }
 

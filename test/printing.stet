@@ -23,10 +23,14 @@ fn check(count: Int, is_on_the_right: Bool, expected: Str) {
 }
 
 fn main() {
-  check(2, true, "((x + y) + y)")
-  check(2, false, "(y + (y + x))")
+  check(2, is_on_the_right: true, expected: "((x + y) + y)")
+  check(2, is_on_the_right: false, expected: "(y + (y + x))")
 
   million = 1_000_000
-  check(million, true, "{"(".repeat(million)}x{" + y)".repeat(million)}")
-  check(million, false, "{"(y + ".repeat(million)}x{")".repeat(million)}")
+  check(million, is_on_the_right: true, expected: "{"(".repeat(million)}x{" + y)".repeat(million)}")
+  check(
+    million,
+    is_on_the_right: false,
+    expected: "{"(y + ".repeat(million)}x{")".repeat(million)}",
+  )
 }

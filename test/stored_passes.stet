@@ -92,7 +92,7 @@ fn build_sum(take _operator: Operator, take operands: List<Expr>) -> Expr {
 }
 
 fn check(title: Str, is_right: Bool) {
-  if not is_right { panic("a stored function gave the wrong answer") }
+  if not is_right { panic("{title} gave the wrong answer") }
   Console.print(title)
 }
 
@@ -103,7 +103,7 @@ fn main() {
   passes: List<fn(Expr) -> Expr> = [double, simplify, simplify_by_changes]
   check("a pass that requires normal input", passes[0](x) == :add(x, x))
   check("a pass that normalises once", passes[1](:add(x, :number(0))) == x)
-  check("the same, counting only changes", passes[2](:add(x, :number(0))) == x)
+  check("a pass that normalises once, counting only changes", passes[2](:add(x, :number(0))) == x)
 
   comparisons: List<fn(Operator, Operator) -> Bool> = [is_same_operator]
   check("a comparison of heads", comparisons[0](:add, :add))

@@ -19,12 +19,12 @@ test "an equal replacement costs no step, and needs no budget" {
   expect summary("a(ab)", strategy, each(0, 100)) == "finished at a(ab) after 0"
 }
 
-test "the next rule in a list is tried, and so is the next part of a choice" {
+test "after an equal replacement, the next rule in a list or the next part of a choice is tried" {
   expect summary("a", :rules([:rename(:a, :a), :rename(:a, :b)])) == "finished at b after 1"
   expect summary("a", :choice([keep_a, a_to_b])) == "finished at b after 1"
 }
 
-test "rules that undo each other still take steps" {
+test "counting only changes, rules that undo each other still take steps" {
   expect summary("a", :repeat(:sequence([a_to_b, b_to_a])), 7) == "exhausted at b after 7"
 }
 
@@ -33,7 +33,7 @@ test "a run that counts every replacement takes a step for an equal one" {
   expect ending_of(outcome).summary() == "finished at a after 1"
 }
 
-test "a run in slices asks and ends as the interpreter does" (
+test "counting only changes, a run in slices asks and ends as the interpreter does" (
   term: Term,
   strategy: Strategy<Rule>,
   first: Slice,

@@ -39,7 +39,7 @@ test "an unfold that passes its limit releases what it made" {
   expect Assets.released.sorted() == [2, 3]
 }
 
-test "it releases the newest seeds first" {
+test "an unfold that passes its limit releases its newest seeds first" {
   expect rewrite.unfold(shape, Asset(1), 3, seed => {
     (Asset(0), [Asset(10 * seed.number), Asset(10 * seed.number + 1)])
   }) fails TooManyNodes { max_nodes: 3 }
@@ -151,7 +151,7 @@ fn rebuild_layer(take layer: Layer, edit children: Children<Layer>) -> Layer {
   layer
 }
 
-test "a node can have the cleanup itself" {
+test "a node that has a cleanup itself is grown, folded and released" {
   layer_shape = Shape<Layer, Layer> { split: split_layer, rebuild: rebuild_layer }
   grown = rewrite.unfold(layer_shape, 2, 2, number => {
     (Layer { id: Assets.acquire(), number, layers: [] }, if number > 1 { [number - 1] } else { [] })
@@ -190,7 +190,7 @@ fn rebuild_folder(take head: FolderHead, edit children: Children<Folder>) -> Fol
   Folder { asset: take head.asset, entries }
 }
 
-test "children can be in a Map" {
+test "a tree with assets can keep its children in a Map" {
   folder_shape = Shape<Folder, FolderHead> { split: split_folder, rebuild: rebuild_folder }
   grown = rewrite.unfold(folder_shape, 2, 2, number => {
     head = FolderHead { asset: Asset(number), names: List.filled(number - 1, "inner") }

@@ -60,7 +60,12 @@ test "a fold releases each asset once" (term: Term, calls: Calls?, has_cleanups:
   expect Assets.held_count() == 0
 }
 
-test "so does an unfold" (term: Term, calls: Calls?, max_nodes: SmallBudget, has_cleanups: Bool) {
+test "an unfold releases each asset once" (
+  term: Term,
+  calls: Calls?,
+  max_nodes: SmallBudget,
+  has_cleanups: Bool,
+) {
   var left = calls
   grown: Term? = only_survivor(
     rewrite.unfold(shape, term, max_nodes, seed => {
@@ -113,7 +118,7 @@ fn run(
   }
 }
 
-test "so does a run that's resumed" (
+test "a run that's resumed releases each asset once" (
   term: Term,
   strategy: Strategy<Rule>,
   first: Slice,
@@ -222,7 +227,7 @@ fn ScopedRun.on_assets(self) -> Ending {
   }
 }
 
-test "so does a scoped run that's resumed" (scoped: ScopedRun) {
+test "a scoped run that's resumed releases each asset once" (scoped: ScopedRun) {
   expected: Ending? = scoped.on_terms() catch Refused(_) { none }
   ending: Ending? = scoped.on_assets() catch Refused(_) { none }
   expect ending == expected

@@ -56,17 +56,19 @@ fn sorted_and_steps(names: [Text]) -> (List<Text>, Int) {
   (attributes.keys(), steps)
 }
 
-test "sorting attributes is a step unless they're sorted" {
+test "with an exact head, sorting id and class is a step unless they're sorted" {
   expect sorted_and_steps(["id", "class"]) == (["class", "id"], 1)
   expect sorted_and_steps(["class", "id"]) == (["class", "id"], 0)
 }
 
-test "that holds for any attributes" (names: Set<Text>) {
+test "with an exact head, sorting any attributes is a step unless they're sorted" (
+  names: Set<Text>,
+) {
   before = names.keys()
   expect sorted_and_steps(before) == (before.sorted(), Int(not before.is_sorted()))
 }
 
-test "a NaN isn't a change" {
+test "with an exact head, a NaN isn't a change" {
   row = Node.element("row", Map(), [:number(0.0 / 0.0)])
   (tree, steps) = normalize(:element("doc", Map(), [row, :element("ROW", Map(), [])]), :lower_tag)
   expect steps == 1
@@ -74,12 +76,12 @@ test "a NaN isn't a change" {
     and x.is_nan()
 }
 
-test "a zero's sign is a change" {
+test "with an exact head, a zero's sign is a change" {
   (tree, steps) = normalize(:number(-0.0), :absolute)
   expect steps == 1 and tree is :number(x) and x.bits() == 0
 }
 
-test "any number is changed just when its bits are" (x: F64) {
+test "with an exact head, any number is changed just when its bits are" (x: F64) {
   (_, steps) = normalize(:number(x), :absolute)
   expect steps == Int(x.abs().bits() != x.bits())
 }

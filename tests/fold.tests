@@ -21,7 +21,7 @@ test "a fold gives the answer of ordinary recursion, by the same calls" (term: T
   expect answer == show(term) and calls == children_first(term)
 }
 
-test "so does a fold of a borrowed tree" (term: Term) {
+test "a borrowed fold gives the answer of ordinary recursion, by the same calls" (term: Term) {
   var calls = List<Symbol>()
   answer = rewrite.fold_borrowed(term, child_terms, (node: Term, children: List<Text>) => {
     calls.push(node.symbol)

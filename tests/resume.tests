@@ -53,7 +53,7 @@ test "resuming with another apply makes the old one's last rewrite, and then onl
   expect asked == ["a", "a"]
 }
 
-test "that rewrite takes a step, even if the new apply declines everything" {
+test "a pause's waiting rewrite takes a step, even if a new apply declines everything" {
   paused = pause(parse("a(aa)"), :innermost(:rule(:rename(:a, :b))), 0)
   expect ending_of(paused.resume(0, (_, _) => none)).summary() == "exhausted at a(aa) after 0"
   expect ending_of(paused.resume(1, (_, _) => none)).summary() == "finished at a(ba) after 1"

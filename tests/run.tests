@@ -69,7 +69,7 @@ test "a very deep strategy is run" {
   expect summary("a", :repeat(strategy)) == "finished at b after 1"
 }
 
-test "so is a very deep nest of repeats or traversals, and its paused run can be copied" {
+test "a very deep nest of repeats or traversals is run, and its paused run can be copied" {
   kind = each(0..4)
   var strategy = b_to_c
   for _ in 0..great_depth {

@@ -8,7 +8,7 @@ import ./terms { Symbol, Term, term_shape }
 
 with Calls = CallList()
 
-test "a scoped run in slices calls and ends as the interpreter does" (
+test "counting only changes, a scoped run in slices calls and ends as the interpreter does" (
   term: Term,
   strategy: Strategy<ScopedRule>,
   start: Symbol,
@@ -27,7 +27,7 @@ test "a scoped run in slices calls and ends as the interpreter does" (
   )
 }
 
-test "so does a scoped normalisation, even by rules that never decline" (
+test "a scoped normalisation by rules that never decline calls and ends as the interpreter does" (
   term: Term,
   labels: ScopedRules,
   start: Symbol,

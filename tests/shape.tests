@@ -35,7 +35,7 @@ fn rebuild_singly(take symbol: Symbol, edit children: Children<Term>, count: Int
   Term { symbol, children: first + children.rest() }
 }
 
-test "so it does if it takes any number of them singly, and then the rest" (term: Term) {
+test "rebuild gets its children in order if it takes some singly, and then the rest" (term: Term) {
   for count in 0..=term.children.size {
     shape = Shape<Term, Symbol> { ..term_shape, rebuild: rebuild_singly(_, _, count) }
     expect shape.join(term.symbol, term.children) == term
