@@ -13,7 +13,3 @@ A *run* is any run or normalisation, plain or scoped, whether or not it counts o
 8. **Counting only changes.** An equal replacement is a step unless I ask a run to count only changes, and only then must my types be comparable or copyable. If I ask, every step changes the tree, even after resuming. The run ends as one would whose rules declined wherever mine return an equal subtree, and makes the same calls of the rules and the scope function, so a rule doesn't *apply* there. Two subtrees are equal if my `split` gives them equal heads, by `==`, and equal children.
 9. **Stored functions.** My own stored functions can have contracts and claims about the package's calls, whatever their types, unless one has the type of my Shape's `split` or `rebuild`.
 10. **Cleanups.** If my tree owns values that have cleanups, each is released exactly once, even if a call fails, and never while it's in a tree or a paused run that I hold.
-
-## Other rules
-- A paused run has already been given its next replacement. Resuming with another `apply` still makes that rewrite first, as one of its steps, and isn't offered the subtrees that the run has finished with.
-- A paused scoped run also keeps the scopes from the root down to that rewrite. Resuming with another scope function doesn't work those out again, or close their places.

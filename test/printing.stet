@@ -1,4 +1,4 @@
-// Prints sums that are a million deep, in the way that README.md points to.
+// Prints sums that are a million deep, in the way that DETAILS.md points to.
 import tasks
 import ../demo/expressions { Expr, show }
 

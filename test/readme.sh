@@ -1,17 +1,17 @@
 #!/bin/sh
-# Runs README.md's examples as a newcomer would, in a new project that has added the package.
+# Runs the programs in README.md and DETAILS.md as a newcomer would, by README.md's commands.
 set -eu
 
 package=$PWD
 work=$(mktemp -d)
 trap 'rm -rf "$work"' EXIT
 
-# Prints the example in README.md that declares this function.
+# Prints the example that declares this function.
 example() {
   awk -v wanted="fn $1(" '
     /^```/ { if (index(block, wanted)) printf "%s", block; block = ""; next }
     { block = block $0 "\n" }
-  ' "$package/README.md"
+  ' "$package/README.md" "$package/DETAILS.md"
 }
 
 # Prints the first example, with a later one in place of its main.

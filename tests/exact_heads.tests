@@ -1,4 +1,4 @@
-// Counting only changes where `==` isn't exact, by the second shape that README.md shows.
+// Counting only changes where `==` isn't exact, with and without the shape that DETAILS.md shows.
 import rewrite { Children, Counting, Shape, Strategy }
 
 type Node = number(F64) | element(Text, Map<Text, Text>, List<Node>)
